@@ -1,0 +1,133 @@
+// A monitor and its condition variables. A thread is known here only by its number.
+
+// What a signal does when there's a waiter.
+pub table Rule | meaning: Str {
+  hoare        | "a signal hands the monitor over at once"
+  mesa         | "a signal only makes a waiter ready"
+}
+
+// A thread that has asked to enter and hasn't left is in one of these places, and only the occupant
+// is active. Each list has the thread that has waited longest first.
+pub type Monitor {
+  pub readonly occupant: Int?,
+  pub readonly entry: List<Int>,
+  pub readonly urgent: List<Int>,    // Under Hoare's rule, threads that handed the monitor over.
+  pub readonly signaled: List<Int>,  // Under Mesa's, woken threads that have yet to enter again.
+  pub readonly conditions: List<List<Int>>,
+}
+  // Nobody waits for a monitor that's free.
+  claim @occupant is not none or (@entry.is_empty() and @urgent.is_empty())
+
+spec fn times_in(queue: [Int], thread: Int) -> Int { queue.count(each => each == thread) }
+
+// The number of places that hold a thread. Only entering and leaving change it, so a thread that
+// stops being the occupant without leaving is waiting somewhere, and is never left active.
+pub spec fn Monitor.places(self, thread: Int) -> Int {
+  Int(@occupant == thread)
+    + times_in(@entry, thread)
+    + times_in(@urgent, thread)
+    + times_in(@signaled, thread)
+    + @conditions.sum(queue => times_in(queue, thread))
+}
+
+pub fn Monitor.new(condition_count: Size) -> Monitor {
+  claim every thread: Int { result.places(thread) == 0 }
+
+  conditions = List.filled(condition_count, List<Int>())
+  Monitor { occupant: none, entry: [], urgent: [], signaled: [], conditions }
+}
+
+// Returns whether the thread got in. If it didn't, it has joined the entry queue.
+pub fn Monitor.enter(edit self, thread: Int) -> Bool {
+  claim result == (old @occupant is none)
+  claim self
+    == if result {
+      Monitor { ..old self, occupant: thread }
+    } else {
+      Monitor { ..old self, entry: old @entry + [thread] }
+    }
+
+  claim every other: Int {
+    @places(other) == (old self).places(other) + Int(other == thread)
+  }
+
+  if @occupant is none {
+    @occupant = thread
+    return true
+  }
+
+  @entry.push(thread)
+  false
+}
+
+// A signaled thread competes for the monitor like a newcomer. Returns whether it got in.
+pub fn Monitor.enter_again(edit self, thread: Int) -> Bool {
+  require @signaled.has(thread)
+  claim result == (old @occupant is none)
+  claim @occupant == (old @occupant else thread)
+  claim every other: Int { @places(other) == (old self).places(other) }
+
+  at = @signaled.find(thread) else panic("the thread was signaled")
+  _ = @signaled.remove(at)
+  @enter(thread)
+}
+
+// The occupant leaves, and the next in line, if there is one, becomes the occupant.
+pub fn Monitor.leave(edit self) {
+  require @occupant is not none
+  claim @occupant == (old @urgent + old @entry).first()
+  claim every thread: Int {
+    @places(thread) == (old self).places(thread) - Int(old @occupant == thread)
+  }
+
+  @occupant = if not @urgent.is_empty() {
+    @urgent.remove(0)
+  } else if not @entry.is_empty() {
+    @entry.remove(0)
+  } else {
+    none
+  }
+}
+
+// The occupant joins a condition's queue, and gives the monitor up as if it had left.
+pub fn Monitor.wait(edit self, condition: Size) {
+  require @occupant is not none, condition < @conditions.size
+  claim old @occupant is some(waiter)
+    and @conditions[condition] == (old @conditions)[condition] + [waiter]
+  claim @occupant == (old @urgent + old @entry).first()
+  claim every thread: Int { @places(thread) == (old self).places(thread) }
+
+  waiter = @occupant else panic("the monitor is occupied")
+  @conditions[condition].push(waiter)
+  @leave()
+}
+
+// The occupant wakes the condition's first waiter, and gets its number.
+pub fn Monitor.signal(edit self, condition: Size, rule: Rule) -> Int? {
+  require @occupant is not none, condition < @conditions.size
+  claim result == (old @conditions)[condition].first()
+
+  // A signal with no waiter is lost.
+  claim if result is none { self == old self }
+  claim if result is some(woken) and old @occupant is some(signaler) {
+    (old @conditions)[condition] == [woken] + @conditions[condition] and match rule {
+      :hoare => @occupant == woken and @urgent == old @urgent + [signaler]
+      :mesa => @occupant == signaler and @signaled == old @signaled + [woken]
+    }
+  }
+
+  claim every thread: Int { @places(thread) == (old self).places(thread) }
+
+  signaler = @occupant else panic("the monitor is occupied")
+  if @conditions[condition].is_empty() { return none }
+  woken = @conditions[condition].remove(0)
+  match rule {
+    :hoare => {
+      @urgent.push(signaler)
+      @occupant = woken
+    }
+    :mesa => @signaled.push(woken)
+  }
+
+  woken
+}
