@@ -1,21 +1,28 @@
-// Reads a program in one pass, so each name has to be declared before it's used. This part keeps
-// track of the names.
-part parser_expressions
+// Reads a program in one pass, so each name has to be declared before it's used. This part has the
+// names and their declarations.
+part parser_expressions, parser_statements
 
 import scan
 import ./expression { Comparison, Expr, Memory, Operator, Reference, Slots, Variable }
+import ./program { Action, Assertion, Body, Program, Source, Statement, Thread }
 import ./tokens { Token, Tokens }
 
 const max_nesting = 100
+const max_array_size = 1_000_000
 
 const keywords = """
   and assert broadcast condition const down else enter false finally if loop me monitor not or
   repeat semaphore signal thread true up var wait while
   """
 
-type Meaning = constant(Int) | variable(expression.Storage, Slots)
+type Meaning = constant(Int) | variable(expression.Storage, Slots) | thread
 
-type Parser { tokens: Tokens, names: Map<Text, Meaning> = Map() }
+type Parser {
+  tokens: Tokens,
+  names: Map<Text, Meaning> = Map(),  // In the order that they were declared.
+  program: Program = Program {},
+  body: Body? = none,  // The thread that's being read.
+}
 
 fn is_name(token: Token) -> Bool { token.kind == :word and not keywords.words().has(token.text) }
 
@@ -25,4 +32,98 @@ fn Parser.known_name(edit self, what: Str) -> Meaning {
   if not is_name(token) { fail @tokens.expected(what) }
   _ = @tokens.next()
   @names.get(token.text) else fail @tokens.error_at(token, "`{token.text}` isn't declared above")
+}
+
+fn Parser.new_name(edit self) -> Text {
+  token = @tokens.peek()
+  if not is_name(token) { fail @tokens.expected("a new name") }
+  if @names.has(token.text) {
+    fail @tokens.error_at(token, "`{token.text}` is already declared")
+  }
+
+  @tokens.next().text
+}
+
+fn Parser.constant_in(edit self, low: Int, high: Int, what: Str) -> Int {
+  start = @tokens.peek()
+  number = @constant()
+  if number < low {
+    fail @tokens.error_at(start, "{what} has to be at least {low}")
+  }
+
+  if number > high {
+    fail @tokens.error_at(start, "{what} can be at most {high.with_commas()}")
+  }
+
+  number
+}
+
+// Reads `name` or `name[size]`.
+fn Parser.new_slots(edit self, first: Size) -> Slots {
+  name = @new_name()
+  if not @tokens.eat("[") { return Slots { name, first } }
+  size = @constant_in(1, max_array_size, "an array's size")
+  @tokens.demand("]")
+  Slots { name, first, array_size: size }
+}
+
+fn Parser.declare_constant(edit self) {
+  name = @new_name()
+  @tokens.demand("=")
+  number = @constant()
+  @names[name] = :constant(number)
+}
+
+fn Parser.declare_variable(edit self) {
+  slots = @new_slots(@program.initial_values.size)
+  initial = if @tokens.eat("=") { @constant() } else { 0 }
+  @program.initial_values.grow_by(slots.size(), initial)
+  @program.variables.push(slots)
+  @names[slots.name] = :variable(:shared, slots)
+}
+
+fn Parser.declare_thread(edit self) {
+  slots = @new_slots(@program.threads.size)
+  @names[slots.name] = :thread
+  for me in 0..slots.size() {
+    name = if slots.array_size is none { slots.name } else { "{slots.name}.{me}" }
+    @program.threads.push(Thread { name, body: @program.bodies.size, me })
+  }
+
+  @body = Body {}
+  @block()
+  @program.bodies.push(@body.take() else panic("the body was just read"))
+}
+
+fn Parser.declare_final_assertion(edit self, start: Size) {
+  @tokens.demand("assert")
+  assertion = @assertion()
+  @program.final_assertions.push((assertion, @source_since(start)))
+}
+
+fn Parser.declaration(edit self) {
+  start = @tokens.at
+  if @tokens.eat("const") {
+    @declare_constant()
+  } else if @tokens.eat("var") {
+    @declare_variable()
+  } else if @tokens.eat("thread") {
+    @declare_thread()
+  } else if @tokens.eat("finally") {
+    @declare_final_assertion(start)
+  } else if not @tokens.eat(";") {
+    fail @tokens.expected("`const`, `var`, `thread` or `finally`")
+  }
+}
+
+pub fn parse(source: Str) -> Program {
+  var parser = Parser { tokens: Tokens(source) }
+  while parser.tokens.peek().kind != :end {
+    parser.declaration() catch TooDeep(_) {
+      fail parser.tokens.error_at(parser.tokens.peek(), "this is nested over {max_nesting} deep")
+    }
+  }
+
+  if parser.program.threads.is_empty() { fail parser.tokens.expected("a thread") }
+  parser.program
 }

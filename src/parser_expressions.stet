@@ -67,6 +67,8 @@ fn Parser.operand(edit self) -> Expr {
     return inner
   }
 
+  if @body is not none and @tokens.eat("me") { return :variable(local_variable("me", 0)) }
+
   token = @tokens.peek()
   if token.kind == :number {
     number = token.text.to_int() else fail @tokens.expected("a whole number that fits in 64 bits")
@@ -77,6 +79,7 @@ fn Parser.operand(edit self) -> Expr {
   match @known_name("a value") {
     :constant(number) => :number(number)
     :variable(storage, slots) => :variable(Variable { storage, reference: @reference(slots) })
+    else => fail @tokens.error_at(token, "`{token.text}` isn't a variable or a constant")
   }
 }
 

@@ -1,0 +1,35 @@
+fn mistake_in(source: Str) -> Text {
+  _ = parse(source) catch e { return "{e.line}:{e.column} {e.message}" }
+  "none"
+}
+
+test mistake_in {
+  ""                                      => "1:1 expected a thread, but found the end of the file"
+  `thread a {`                            => "1:11 expected a statement or `}`, but found the end of the file"
+  `thread a { x = 1 }`                    => "1:12 `x` isn't declared above"
+  `thread a { if 1 { var x } x = 1 }`     => "1:27 `x` isn't declared above"
+  `thread a { var x } thread b { var x }` => "none"
+  `var x thread a { var x }`              => "1:22 `x` is already declared"
+  `var while`                             => "1:5 expected a new name, but found `while`"
+  `const N = 1 thread a { N = 2 }`        => "1:24 `N` isn't a variable"
+  `thread a { assert a }`                 => "1:19 `a` isn't a variable or a constant"
+  `thread a[0] {}`                        => "1:10 an array's size has to be at least 1"
+  `var a[1000001]`                        => "1:7 an array's size can be at most 1,000,000"
+  `thread a { var b[2] }`                 => "1:17 an array has to be declared outside a thread"
+  `thread a { repeat me {} }`             => "1:19 this has to be a constant, so it can't use `me`"
+  `thread a {} finally assert me`         => "1:28 expected a value, but found `me`"
+}
+
+expect mistake_in("thread a \{" + "loop \{".repeat(500)).ends_with("this is nested over 100 deep")
+
+test "declarations lay out variables and threads" {
+  program = parse(`const N = 2; var x; var a[N + 1] = 7; thread one {} thread many[N] {}`)
+  expect program.initial_values == [0, 7, 7, 7]
+  expect program.threads.map(thread => thread.name) == ["one", "many.0", "many.1"]
+}
+
+test "an assignment is split only if it both reads and writes what threads share" {
+  program = parse(`var x var a[2] thread t { var y = x; x = y; y = x; x = x + 1; a[x] = 1 }`)
+  is_split = program.bodies[0].code.map(statement => statement.action is :update(_, _))
+  expect is_split == [false, false, false, true, true]
+}

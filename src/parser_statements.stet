@@ -1,0 +1,141 @@
+// A thread's statements, which become a flat list with jumps.
+part of parser
+
+fn local_variable(name: Str, slot: Size) -> Variable {
+  Variable { storage: :local, reference: Reference { slots: Slots { name, first: slot } } }
+}
+
+fn Parser.current_body(self) -> edit Body { @body else panic("a statement is inside a thread") }
+
+// The position that the next statement will have.
+fn Parser.here(self) -> Size { @current_body().code.size }
+
+fn Parser.source_since(self, start: Size) -> Source {
+  Source { line: @tokens.line_of(start), text: @tokens.text_since(start) }
+}
+
+// Adds a statement that began at the token `start`.
+fn Parser.emit(edit self, take action: Action, start: Size) {
+  statement = Statement { action, source: @source_since(start) }
+  @current_body().code.push(statement)
+}
+
+// Makes an earlier statement that skips ahead land on the next one that's added.
+fn Parser.land_here(edit self, from: Size) {
+  here = @here()
+  edit action = @current_body().code[from].action
+  action = match action {
+    :branch(condition, _) => :branch(condition, here)
+    :repeat(counter, times, _) => :repeat(counter, times, here)
+    :jump(_) => :jump(here)
+    else => panic("only these skip ahead")
+  }
+}
+
+fn Parser.new_local(edit self) -> Size {
+  edit body = @current_body()
+  body.local_count += 1
+  body.local_count - 1
+}
+
+fn Parser.block(edit self) {
+  max_depth max_nesting
+
+  outer_names = @names.size
+  @tokens.demand("\{")
+  while not @tokens.eat("}") { @statement() }
+  while @names.size > outer_names { @names.swap_remove(copy @names.key_at(@names.size - 1)) }
+}
+
+fn Parser.statement(edit self) {
+  start = @tokens.at
+  first = @tokens.peek()
+  if is_name(first) { return @assignment(start) }
+  match first.text {
+    ";" => _ = @tokens.next()
+    "var" => @local_declaration(start)
+    "if" => @if_statement()
+    "while" | "loop" | "repeat" => @loop_statement(start)
+    "assert" => {
+      _ = @tokens.next()
+      assertion = @assertion()
+      @emit(:assertion(assertion), start)
+    }
+    else => fail @tokens.expected("a statement or `}`")
+  }
+}
+
+fn Parser.local_declaration(edit self, start: Size) {
+  @tokens.demand("var")
+  name = @new_name()
+  if @tokens.peek().text == "[" {
+    fail @tokens.error_at(@tokens.peek(), "an array has to be declared outside a thread")
+  }
+
+  initial: Expr = if @tokens.eat("=") { @expression() } else { :number(0) }
+  variable = local_variable(name, @new_local())
+  @names[name] = :variable(:local, variable.reference.slots)
+  @emit(:assign(variable, initial), start)
+}
+
+fn Parser.assignment(edit self, start: Size) {
+  token = @tokens.peek()
+  :variable(storage, slots) =
+    @known_name("a variable") else fail @tokens.error_at(token, "`{token.text}` isn't a variable")
+  target = Variable { storage, reference: @reference(slots) }
+  @tokens.demand("=")
+  value = @expression()
+
+  // If `x = x + 1` took one step, a program that forgot its lock would look correct.
+  inputs = value.variables() + target.reference.index_variables()
+  can_race = storage == :shared and inputs.any(input => input.storage == :shared)
+  @emit(if can_race { :update(target, value) } else { :assign(target, value) }, start)
+}
+
+fn Parser.assertion(edit self) -> Assertion {
+  condition = @expression()
+  if not @tokens.eat(",") { return Assertion { condition, message: none } }
+  if @tokens.peek().kind != :quoted { fail @tokens.expected("a message in quotes") }
+  Assertion { condition, message: @tokens.next().text.trim_chars("\"") }
+}
+
+fn Parser.if_statement(edit self) {
+  var exits = List<Size>()
+  loop {
+    start = @tokens.at
+    @tokens.demand("if")
+    condition = @expression()
+    branch = @here()
+    @emit(:branch(condition, 0), start)
+    @block()
+    if not @tokens.eat("else") {
+      @land_here(branch)
+      break
+    }
+
+    exits.push(@here())
+    @emit(:jump(0), @tokens.at - 1)
+    @land_here(branch)
+    if @tokens.peek().text != "if" {
+      @block()
+      break
+    }
+  }
+
+  for exit in exits { @land_here(exit) }
+}
+
+// Even `loop` has a test at its top, so that every turn of an empty loop takes a step.
+fn Parser.loop_statement(edit self, start: Size) {
+  action: Action = match @tokens.next().text {
+    "while" => :branch(@expression(), 0)
+    "repeat" => :repeat(@new_local(), @constant_in(0, Int.max_value(), "the number of turns"), 0)
+    else => :branch(:number(1), 0)
+  }
+
+  top = @here()
+  @emit(action, start)
+  @block()
+  @emit(:jump(top), @tokens.at - 1)
+  @land_here(top)
+}

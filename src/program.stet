@@ -1,0 +1,30 @@
+// A program that has been read and checked, in the form that the machine runs.
+import ./expression { Expr, Slots, Variable }
+
+pub data Assertion { condition: Expr, message: Text? }
+
+// A target is a position in the same thread's code. Every action but a jump takes a step.
+pub type Action =
+  | assign(Variable, Expr)
+  | update(Variable, Expr)  // An assignment that reads in one step, and writes in the next.
+  | branch(Expr, otherwise: Size)
+  | repeat(counter: Size, times: Int, done: Size)
+  | jump(target: Size)
+  | assertion(Assertion)
+
+pub data Source { line: Int, text: Text }
+pub data Statement { action: Action, source: Source }
+
+// The threads of an array share one body. Local variable 0 is `me`.
+pub data Body { code: List<Statement> = [], local_count: Size = 1 }
+pub data Thread { name: Text, body: Size, me: Int }
+
+pub data Program {
+  variables: List<Slots> = [],
+  initial_values: List<Int> = [],
+  bodies: List<Body> = [],
+  threads: List<Thread> = [],
+  final_assertions: List<(Assertion, Source)> = [],
+}
+
+pub fn Program.body_of(self, thread: Int) -> read Body { @bodies[@threads[thread].body] }
