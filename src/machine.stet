@@ -1,0 +1,157 @@
+// The state of a running program, and what one step of one thread does to it.
+import ./expression { Expr, Fault, Memory, Slots, Variable }
+import ./program { Assertion, Program, Source, Statement }
+
+pub data Write { slot: Size, value: Int }
+
+pub data ThreadState {
+  at: Size = 0,  // The next statement, which is never a jump.
+  locals: List<Int>,
+  pending: Write? = none,  // What an update has worked out, and has yet to write.
+}
+
+pub type State { pub readonly shared: List<Int>, pub readonly threads: List<ThreadState> }
+
+// What a step did.
+pub type Event =
+  | wrote(Slots, Write)
+  | will_write(Slots, Write)
+  | tested(Bool)
+  | began_turn(Int)
+  | ended_turns
+  | asserted
+
+pub type Cause = assertion(Assertion) | fault(Fault)
+
+// A statement that went wrong. It has no thread if it's a final assertion.
+pub data Failure { cause: Cause, source: Source, thread: Int? }
+pub type Standing = running(ready: List<Int>) | finished | deadlocked
+
+pub fn State.new(program: Program) -> State {
+  threads = program.threads.map(thread => {
+    var locals = List.filled(program.bodies[thread.body].local_count, 0)
+    locals[0] = thread.me
+    ThreadState { locals }
+  })
+
+  State { shared: program.initial_values, threads }
+}
+
+pub fn State.is_finished(self, program: Program, thread: Int) -> Bool {
+  @threads[thread].at >= program.body_of(thread).code.size
+}
+
+pub fn State.standing(self, program: Program) -> Standing {
+  var ready = List<Int>()
+  for thread in 0..@threads.size {
+    if not @is_finished(program, thread) { ready.push(thread) }
+  }
+
+  if ready.is_empty() { :finished } else { :running(ready) }
+}
+
+pub fn State.statement_of(self, program: Program, thread: Int) -> read Statement {
+  program.body_of(thread).code[@threads[thread].at]
+}
+
+pub fn State.memory(self, thread: Int?) -> Memory {
+  Memory {
+    shared: @shared,
+    local: if thread is some(number) { @threads[number].locals } else { [] },
+  }
+}
+
+fn State.go_to(edit self, program: Program, thread: Int, target: Size) {
+  code = program.body_of(thread).code
+  var at = target
+  while code.get(at)?.action is some(:jump(next)) { at = next }
+  @threads[thread].at = at
+}
+
+fn State.move_on(edit self, program: Program, thread: Int) {
+  @go_to(program, thread, @threads[thread].at + 1)
+}
+
+fn State.work_out(self, thread: Int, target: Variable, value: Expr) -> Write {
+  memory = @memory(thread)
+  Write { slot: target.reference.slot(memory), value: value.value(memory) }
+}
+
+fn State.write(edit self, thread: Int, target: Variable, write: Write) -> Event {
+  match target.storage {
+    :shared => @shared[write.slot] = write.value
+    :local => @threads[thread].locals[write.slot] = write.value
+  }
+
+  :wrote(target.reference.slots, write)
+}
+
+fn check(assertion: Assertion, memory: Memory) {
+  if not assertion.condition.is_true(memory) { fail assertion }
+}
+
+fn State.perform(edit self, program: Program, thread: Int, statement: Statement) -> Event {
+  event: Event = match statement.action {
+    :assign(target, value) => @write(thread, target, @work_out(thread, target, value))
+    :update(target, value) => {
+      pending = @threads[thread].pending.take() else {
+        write = @work_out(thread, target, value)
+        @threads[thread].pending = write
+        return :will_write(target.reference.slots, write)
+      }
+
+      @write(thread, target, pending)
+    }
+    :branch(condition, otherwise) => {
+      if not condition.is_true(@memory(thread)) {
+        @go_to(program, thread, otherwise)
+        return :tested(false)
+      }
+
+      :tested(true)
+    }
+    :repeat(counter, times, done) => {
+      edit turn = @threads[thread].locals[counter]
+      if turn == times {
+        turn = 0
+        @go_to(program, thread, done)
+        return :ended_turns
+      }
+
+      turn += 1
+      :began_turn(turn)
+    }
+    :assertion(assertion) => {
+      check(assertion, @memory(thread))
+      :asserted
+    }
+    :jump(_) => panic("a thread never rests on a jump")
+  }
+
+  @move_on(program, thread)
+  event
+}
+
+// Runs `work`, and blames this statement for whatever goes wrong.
+fn blaming<T>(source: Source, thread: Int?, work: fn() -> T fails Assertion | Fault) -> T {
+  work() catch e {
+    cause: Cause = match e {
+      Assertion(assertion) => :assertion(assertion)
+      Fault(fault) => :fault(fault)
+    }
+
+    fail Failure { cause, source, thread }
+  }
+}
+
+// Moves a thread that's ready.
+pub fn State.step(edit self, program: Program, thread: Int) -> Event {
+  statement = program.body_of(thread).code[@threads[thread].at]
+  blaming(statement.source, thread, () => @perform(program, thread, statement))
+}
+
+pub fn State.check_final_assertions(self, program: Program) {
+  for (assertion, source) in program.final_assertions {
+    blaming(source, none, () => check(assertion, @memory(none)))
+  }
+}

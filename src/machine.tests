@@ -1,0 +1,47 @@
+import ./parser
+
+// Moves these threads, and then always the first that's ready.
+fn run_to_end(source: Str, first_moves: [Int] = []) -> State {
+  program = parser.parse(source)
+  var state = State(program)
+  for thread in first_moves { _ = state.step(program, thread) }
+  while state.standing(program) is :running(ready) { _ = state.step(program, ready[0]) }
+  if state.standing(program) is :finished { state.check_final_assertions(program) }
+  state
+}
+
+fn final_x(body: Str) -> Int { run_to_end("var x thread t \{ {body} }").shared[0] }
+
+test final_x {
+  ""                                         => 0
+  `while x < 5 { x = x + 2 }`                => 6
+  `repeat 3 { repeat 4 { x = x + 1 } }`      => 12
+  `repeat 0 { x = 1 }`                       => 0
+  `repeat 2 { var y; y = y + 1; x = x + y }` => 2
+  `if 0 { x = 1 } else if 1 { x = 2 } else { x = 3 }` => 2
+  `if 0 { x = 1 } else if 0 { x = 2 } else { x = 3 }` => 3
+  `if 1 { if 0 { x = 1 } } else { x = 2 }`   => 0
+  `repeat 3 { if x == 1 { x = 5 } else { x = x + 1 } }` => 6
+}
+
+expect run_to_end(`var a[3] thread t[3] { var y = me * 2; a[me] = y }`).shared == [0, 2, 4]
+
+test "an update is lost if another comes between its read and its write" {
+  source = `var x thread t[2] { x = x + 1 } finally assert x == 2`
+  expect run_to_end(source).shared == [2]
+  expect run_to_end(source, [0, 1]) fails Failure { cause: :assertion(_), thread: none, .. }
+}
+
+test "a failure names its thread and its statement" {
+  expect run_to_end(`thread t[2] { assert me == 0 }`) fails Failure {
+    cause: :assertion(_),
+    thread: 1,
+    source: Source { text: "assert me == 0", .. },
+  }
+
+  expect run_to_end(`thread t { var x = 1 / me }`) fails Failure {
+    cause: :fault(:division_by_zero),
+    thread: 0,
+    ..,
+  }
+}
