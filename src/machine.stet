@@ -1,6 +1,7 @@
 // The state of a running program, and what one step of one thread does to it.
 import ./expression { Expr, Fault, Memory, Slots, Variable }
 import ./program { Assertion, Program, Source, Statement }
+import ./semaphore { Semaphore }
 
 pub data Write { slot: Size, value: Int }
 
@@ -10,7 +11,13 @@ pub data ThreadState {
   pending: Write? = none,  // What an update has worked out, and has yet to write.
 }
 
-pub type State { pub readonly shared: List<Int>, pub readonly threads: List<ThreadState> }
+// A thread is blocked exactly while it's in a queue. It stays at the statement that put it there,
+// and the thread that lets it through moves it on.
+pub type State {
+  pub readonly shared: List<Int>,
+  pub readonly threads: List<ThreadState>,
+  pub readonly semaphores: List<Semaphore>,
+}
 
 // What a step did.
 pub type Event =
@@ -20,6 +27,8 @@ pub type Event =
   | began_turn(Int)
   | ended_turns
   | asserted
+  | went_down(Slots, slot: Size, got_through: Bool)
+  | went_up(Slots, slot: Size, woken: Int?)
 
 pub type Cause = assertion(Assertion) | fault(Fault)
 
@@ -34,20 +43,49 @@ pub fn State.new(program: Program) -> State {
     ThreadState { locals }
   })
 
-  State { shared: program.initial_values, threads }
+  semaphores = program.initial_counts.map(count => Semaphore(count))
+  State { shared: program.initial_values, threads, semaphores }
 }
 
 pub fn State.is_finished(self, program: Program, thread: Int) -> Bool {
   @threads[thread].at >= program.body_of(thread).code.size
 }
 
+spec fn State.is_in_a_queue(self, thread: Int) -> Bool {
+  @semaphores.any(semaphore => semaphore.queue.has(thread))
+}
+
+spec fn State.can_move(self, program: Program, thread: Int) -> Bool {
+  0 <= thread < @threads.size and not @is_finished(program, thread) and not @is_in_a_queue(thread)
+}
+
+fn State.blocked_threads(self) -> Set<Int> {
+  claim every thread: Int { result.has(thread) == @is_in_a_queue(thread) }
+
+  var blocked = Set<Int>()
+  for semaphore in @semaphores { blocked.extend(semaphore.queue) }
+  blocked
+}
+
 pub fn State.standing(self, program: Program) -> Standing {
-  var ready = List<Int>()
-  for thread in 0..@threads.size {
-    if not @is_finished(program, thread) { ready.push(thread) }
+  spec all_finished = every thread in 0..@threads.size { @is_finished(program, thread) }
+  spec none_can_move = every thread in 0..@threads.size { not @can_move(program, thread) }
+  claim (result is :deadlocked) == (not all_finished and none_can_move)
+  claim (result is :finished) == all_finished
+  claim if result is :running(ready) {
+    every thread in 0..@threads.size { ready.has(thread) == @can_move(program, thread) }
   }
 
-  if ready.is_empty() { :finished } else { :running(ready) }
+  blocked = @blocked_threads()
+  var ready = List<Int>(), is_any_unfinished = false
+  for thread in 0..@threads.size {
+    if @is_finished(program, thread) { continue }
+    is_any_unfinished = true
+    if not blocked.has(thread) { ready.push(thread) }
+  }
+
+  if not ready.is_empty() { return :running(ready) }
+  if is_any_unfinished { :deadlocked } else { :finished }
 }
 
 pub fn State.statement_of(self, program: Program, thread: Int) -> read Statement {
@@ -124,6 +162,17 @@ fn State.perform(edit self, program: Program, thread: Int, statement: Statement)
     :assertion(assertion) => {
       check(assertion, @memory(thread))
       :asserted
+    }
+    :down(reference) => {
+      slot = reference.slot(@memory(thread))
+      if not @semaphores[slot].down(thread) { return :went_down(reference.slots, slot, false) }
+      :went_down(reference.slots, slot, true)
+    }
+    :up(reference) => {
+      slot = reference.slot(@memory(thread))
+      woken = @semaphores[slot].up() catch _ { fail Fault.overflow }
+      if woken is some(waiter) { @move_on(program, waiter) }
+      :went_up(reference.slots, slot, woken)
     }
     :jump(_) => panic("a thread never rests on a jump")
   }

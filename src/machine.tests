@@ -45,3 +45,31 @@ test "a failure names its thread and its statement" {
     ..,
   }
 }
+
+fn standing_after(source: Str, moves: [Int]) -> Standing {
+  program = parser.parse(source)
+  var state = State(program)
+  for thread in moves { _ = state.step(program, thread) }
+  state.standing(program)
+}
+
+test "two locks that are taken in opposite orders can deadlock" {
+  source = `semaphore s[2] = 1 thread t[2] { down s[me]; down s[1 - me]; up s[0]; up s[1] }`
+  expect standing_after(source, [0, 1, 0]) == :running([1])
+  expect standing_after(source, [0, 1, 0, 1]) == :deadlocked
+  expect standing_after(source, [0, 0, 1, 0, 0, 1, 1, 1]) == :finished
+}
+
+test "a thread that's blocked at its last statement isn't finished until it's woken" {
+  expect standing_after(`semaphore s = 0 thread a { down s } thread b {}`, [0]) == :deadlocked
+  expect standing_after(`semaphore s = 0 thread a { down s } thread b { up s }`, [0, 1])
+    == :finished
+}
+
+expect standing_after(`semaphore s = 0 thread a { down s } thread b { loop {} }`, [0, 1, 1])
+  == :running([1])
+
+expect run_to_end(`semaphore s = 9223372036854775807 thread a { up s }`) fails Failure {
+  cause: :fault(:overflow),
+  ..,
+}

@@ -2,7 +2,6 @@
 // names and their declarations.
 part parser_expressions, parser_statements
 
-import scan
 import ./expression { Comparison, Expr, Memory, Operator, Reference, Slots, Variable }
 import ./program { Action, Assertion, Body, Program, Source, Statement, Thread }
 import ./tokens { Token, Tokens }
@@ -15,7 +14,7 @@ const keywords = """
   repeat semaphore signal thread true up var wait while
   """
 
-type Meaning = constant(Int) | variable(expression.Storage, Slots) | thread
+type Meaning = constant(Int) | variable(expression.Storage, Slots) | semaphore(Slots) | thread
 
 type Parser {
   tokens: Tokens,
@@ -82,6 +81,15 @@ fn Parser.declare_variable(edit self) {
   @names[slots.name] = :variable(:shared, slots)
 }
 
+fn Parser.declare_semaphore(edit self) {
+  slots = @new_slots(@program.initial_counts.size)
+  if not @tokens.eat("=") { fail @tokens.expected("`=` and the semaphore's count") }
+  count = @constant_in(0, Int.max_value(), "a semaphore's count")
+  @program.initial_counts.grow_by(slots.size(), count)
+  @program.semaphores.push(slots)
+  @names[slots.name] = :semaphore(slots)
+}
+
 fn Parser.declare_thread(edit self) {
   slots = @new_slots(@program.threads.size)
   @names[slots.name] = :thread
@@ -107,12 +115,14 @@ fn Parser.declaration(edit self) {
     @declare_constant()
   } else if @tokens.eat("var") {
     @declare_variable()
+  } else if @tokens.eat("semaphore") {
+    @declare_semaphore()
   } else if @tokens.eat("thread") {
     @declare_thread()
   } else if @tokens.eat("finally") {
     @declare_final_assertion(start)
   } else if not @tokens.eat(";") {
-    fail @tokens.expected("`const`, `var`, `thread` or `finally`")
+    fail @tokens.expected("`const`, `var`, `semaphore`, `thread` or `finally`")
   }
 }
 

@@ -17,6 +17,9 @@ test mistake_in {
   `var a[1000001]`                        => "1:7 an array's size can be at most 1,000,000"
   `thread a { var b[2] }`                 => "1:17 an array has to be declared outside a thread"
   `thread a { repeat me {} }`             => "1:19 this has to be a constant, so it can't use `me`"
+  `semaphore s = -1`                      => "1:15 a semaphore's count has to be at least 0"
+  `var x thread a { down x }`             => "1:23 `x` isn't a semaphore"
+  `semaphore s = 1 thread a { s = 2 }`    => "1:28 `s` isn't a variable"
   `thread a {} finally assert me`         => "1:28 expected a value, but found `me`"
 }
 

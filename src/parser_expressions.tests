@@ -1,3 +1,5 @@
+import scan
+
 fn parser_with_names(source: Str) -> Parser {
   var parser = Parser { tokens: Tokens(source) }
   parser.names["N"] = :constant(5)

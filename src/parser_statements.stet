@@ -56,6 +56,7 @@ fn Parser.statement(edit self) {
     "var" => @local_declaration(start)
     "if" => @if_statement()
     "while" | "loop" | "repeat" => @loop_statement(start)
+    "down" | "up" => @semaphore_statement(start)
     "assert" => {
       _ = @tokens.next()
       assertion = @assertion()
@@ -138,4 +139,13 @@ fn Parser.loop_statement(edit self, start: Size) {
   @block()
   @emit(:jump(top), @tokens.at - 1)
   @land_here(top)
+}
+
+fn Parser.semaphore_statement(edit self, start: Size) {
+  is_down = @tokens.next().text == "down"
+  token = @tokens.peek()
+  :semaphore(slots) =
+    @known_name("a semaphore") else fail @tokens.error_at(token, "`{token.text}` isn't a semaphore")
+  reference = @reference(slots)
+  @emit(if is_down { :down(reference) } else { :up(reference) }, start)
 }

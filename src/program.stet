@@ -1,5 +1,6 @@
 // A program that has been read and checked, in the form that the machine runs.
-import ./expression { Expr, Slots, Variable }
+import ./expression { Expr, Reference, Slots, Variable }
+import ./semaphore { Count }
 
 pub data Assertion { condition: Expr, message: Text? }
 
@@ -11,6 +12,8 @@ pub type Action =
   | repeat(counter: Size, times: Int, done: Size)
   | jump(target: Size)
   | assertion(Assertion)
+  | down(Reference)
+  | up(Reference)
 
 pub data Source { line: Int, text: Text }
 pub data Statement { action: Action, source: Source }
@@ -22,6 +25,8 @@ pub data Thread { name: Text, body: Size, me: Int }
 pub data Program {
   variables: List<Slots> = [],
   initial_values: List<Int> = [],
+  semaphores: List<Slots> = [],
+  initial_counts: List<Count> = [],
   bodies: List<Body> = [],
   threads: List<Thread> = [],
   final_assertions: List<(Assertion, Source)> = [],
