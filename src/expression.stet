@@ -6,7 +6,9 @@ pub data Slots { name: Text, first: Size, array_size: Size? = none }
 
 // Picks one of a name's slots. It has an index exactly if the name is an array's.
 pub data Reference { slots: Slots, index: Expr? = none }
-pub type Storage = shared | local
+
+// A monitor's variables are guarded. They're stored with the shared ones.
+pub type Storage = shared | guarded | local
 pub data Variable { storage: Storage, reference: Reference }
 
 pub table Operator | symbol: Str {
@@ -53,7 +55,7 @@ pub fn Slots.size(self) -> Size { @array_size else 1 }
 
 pub fn Memory.cells(self, storage: Storage) -> [Int] {
   match storage {
-    :shared => @shared
+    :shared | :guarded => @shared
     :local => @local
   }
 }

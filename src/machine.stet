@@ -1,5 +1,6 @@
 // The state of a running program, and what one step of one thread does to it.
 import ./expression { Expr, Fault, Memory, Slots, Variable }
+import ./monitor { Monitor, Rule }
 import ./program { Assertion, Program, Source, Statement }
 import ./semaphore { Semaphore }
 
@@ -14,9 +15,11 @@ pub data ThreadState {
 // A thread is blocked exactly while it's in a queue. It stays at the statement that put it there,
 // and the thread that lets it through moves it on.
 pub type State {
+  pub readonly rule: Rule,
   pub readonly shared: List<Int>,
   pub readonly threads: List<ThreadState>,
   pub readonly semaphores: List<Semaphore>,
+  pub readonly monitors: List<Monitor>,
 }
 
 // What a step did.
@@ -29,6 +32,11 @@ pub type Event =
   | asserted
   | went_down(Slots, slot: Size, got_through: Bool)
   | went_up(Slots, slot: Size, woken: Int?)
+  | entered(monitor: Size, got_in: Bool)
+  | entered_again(monitor: Size, got_in: Bool)
+  | left(monitor: Size)
+  | waited(monitor: Size)
+  | signaled(monitor: Size, woken: List<Int>)
 
 pub type Cause = assertion(Assertion) | fault(Fault)
 
@@ -36,7 +44,7 @@ pub type Cause = assertion(Assertion) | fault(Fault)
 pub data Failure { cause: Cause, source: Source, thread: Int? }
 pub type Standing = running(ready: List<Int>) | finished | deadlocked
 
-pub fn State.new(program: Program) -> State {
+pub fn State.new(program: Program, rule: Rule) -> State {
   threads = program.threads.map(thread => {
     var locals = List.filled(program.bodies[thread.body].local_count, 0)
     locals[0] = thread.me
@@ -44,7 +52,8 @@ pub fn State.new(program: Program) -> State {
   })
 
   semaphores = program.initial_counts.map(count => Semaphore(count))
-  State { shared: program.initial_values, threads, semaphores }
+  monitors = program.monitors.map(layout => Monitor(layout.condition_count()))
+  State { rule, shared: program.initial_values, threads, semaphores, monitors }
 }
 
 pub fn State.is_finished(self, program: Program, thread: Int) -> Bool {
@@ -53,6 +62,7 @@ pub fn State.is_finished(self, program: Program, thread: Int) -> Bool {
 
 spec fn State.is_in_a_queue(self, thread: Int) -> Bool {
   @semaphores.any(semaphore => semaphore.queue.has(thread))
+    or @monitors.any(monitor => monitor.blocks(thread))
 }
 
 spec fn State.can_move(self, program: Program, thread: Int) -> Bool {
@@ -64,6 +74,7 @@ fn State.blocked_threads(self) -> Set<Int> {
 
   var blocked = Set<Int>()
   for semaphore in @semaphores { blocked.extend(semaphore.queue) }
+  for monitor in @monitors { blocked.extend(monitor.blocked_threads()) }
   blocked
 }
 
@@ -117,11 +128,16 @@ fn State.work_out(self, thread: Int, target: Variable, value: Expr) -> Write {
 
 fn State.write(edit self, thread: Int, target: Variable, write: Write) -> Event {
   match target.storage {
-    :shared => @shared[write.slot] = write.value
+    :shared | :guarded => @shared[write.slot] = write.value
     :local => @threads[thread].locals[write.slot] = write.value
   }
 
   :wrote(target.reference.slots, write)
+}
+
+// Moves on the thread, if any, that has just been given this monitor.
+fn State.admit_occupant(edit self, program: Program, monitor: Size) {
+  if @monitors[monitor].occupant is some(thread) { @move_on(program, thread) }
 }
 
 fn check(assertion: Assertion, memory: Memory) {
@@ -174,6 +190,28 @@ fn State.perform(edit self, program: Program, thread: Int, statement: Statement)
       if woken is some(waiter) { @move_on(program, waiter) }
       :went_up(reference.slots, slot, woken)
     }
+    :enter(monitor) => {
+      if not @monitors[monitor].enter(thread) { return :entered(monitor, false) }
+      :entered(monitor, true)
+    }
+    :leave(monitor) => {
+      @monitors[monitor].leave()
+      @admit_occupant(program, monitor)
+      :left(monitor)
+    }
+    :wait(monitor, condition) => {
+      @monitors[monitor].wait(condition.slot(@memory(thread)))
+      @admit_occupant(program, monitor)
+      return :waited(monitor)
+    }
+    :signal(monitor, condition) => {
+      slot = condition.slot(@memory(thread))
+      woken = @monitors[monitor].signal(slot, @rule)
+
+      // Whoever has the monitor now goes on, whether that's the signaler or the waiter.
+      @admit_occupant(program, monitor)
+      return :signaled(monitor, if woken is some(waiter) { [waiter] } else { [] })
+    }
     :jump(_) => panic("a thread never rests on a jump")
   }
 
@@ -196,6 +234,16 @@ fn blaming<T>(source: Source, thread: Int?, work: fn() -> T fails Assertion | Fa
 // Moves a thread that's ready.
 pub fn State.step(edit self, program: Program, thread: Int) -> Event {
   statement = program.body_of(thread).code[@threads[thread].at]
+  if statement.action is :wait(monitor, _) and @monitors[monitor].signaled.has(thread) {
+    got_in = @monitors[monitor].enter_again(thread)
+    if got_in { @move_on(program, thread) }
+    return :entered_again(monitor, got_in)
+  }
+
+  if statement.inside.any(monitor => @monitors[monitor].occupant != thread) {
+    panic("only its occupant is active inside a monitor")
+  }
+
   blaming(statement.source, thread, () => @perform(program, thread, statement))
 }
 

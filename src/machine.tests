@@ -1,9 +1,9 @@
 import ./parser
 
 // Moves these threads, and then always the first that's ready.
-fn run_to_end(source: Str, first_moves: [Int] = []) -> State {
+fn run_to_end(source: Str, first_moves: [Int] = [], rule: Rule = :mesa) -> State {
   program = parser.parse(source)
-  var state = State(program)
+  var state = State(program, rule)
   for thread in first_moves { _ = state.step(program, thread) }
   while state.standing(program) is :running(ready) { _ = state.step(program, ready[0]) }
   if state.standing(program) is :finished { state.check_final_assertions(program) }
@@ -46,9 +46,9 @@ test "a failure names its thread and its statement" {
   }
 }
 
-fn standing_after(source: Str, moves: [Int]) -> Standing {
+fn standing_after(source: Str, moves: [Int], rule: Rule = :mesa) -> Standing {
   program = parser.parse(source)
-  var state = State(program)
+  var state = State(program, rule)
   for thread in moves { _ = state.step(program, thread) }
   state.standing(program)
 }
@@ -72,4 +72,31 @@ expect standing_after(`semaphore s = 0 thread a { down s } thread b { loop {} }`
 expect run_to_end(`semaphore s = 9223372036854775807 thread a { up s }`) fails Failure {
   cause: :fault(:overflow),
   ..,
+}
+
+const handshake: Text = [
+  `monitor m { var x; condition c }`,
+  `thread waiter { enter m { wait c; x = x * 10 + 1 } }`,
+  `thread signaler { enter m { signal c; x = x * 10 + 2 } }`,
+].join("\n")
+
+test "the rule decides who goes on after a signal" {
+  expect run_to_end(handshake, rule: :hoare).shared == [12]
+  expect run_to_end(handshake, rule: :mesa).shared == [21]
+  expect standing_after(handshake, [0, 0, 1, 1], :hoare) == :running([0])
+  expect standing_after(handshake, [0, 0, 1, 1], :mesa) == :running([0, 1])
+}
+
+test "a signal that comes before the wait is lost" {
+  expect standing_after(handshake, [1, 1, 1, 1, 0, 0], each(Rule.all)) == :deadlocked
+}
+
+test "a wait gives up only its own monitor" {
+  source = [
+    `monitor outer {}`,
+    `monitor inner { condition c }`,
+    `thread a { enter outer { enter inner { wait c } } }`,
+    `thread b { enter outer { enter inner { signal c } } }`,
+  ].join("\n")
+  expect standing_after(source, [0, 0, 0, 1], each(Rule.all)) == :deadlocked
 }

@@ -30,6 +30,19 @@ pub spec fn Monitor.places(self, thread: Int) -> Int {
     + @conditions.sum(queue => times_in(queue, thread))
 }
 
+// A signaled thread isn't blocked, since it can try to enter again.
+pub spec fn Monitor.blocks(self, thread: Int) -> Bool {
+  @entry.has(thread) or @urgent.has(thread) or @conditions.any(queue => queue.has(thread))
+}
+
+pub fn Monitor.blocked_threads(self) -> List<Int> {
+  claim every thread: Int { result.has(thread) == @blocks(thread) }
+
+  var blocked = @entry + @urgent
+  for queue in @conditions { blocked.extend(queue) }
+  blocked
+}
+
 pub fn Monitor.new(condition_count: Size) -> Monitor {
   claim every thread: Int { result.places(thread) == 0 }
 

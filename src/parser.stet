@@ -3,7 +3,7 @@
 part parser_expressions, parser_statements
 
 import ./expression { Comparison, Expr, Memory, Operator, Reference, Slots, Variable }
-import ./program { Action, Assertion, Body, Program, Source, Statement, Thread }
+import ./program { Action, Assertion, Body, MonitorLayout, Program, Source, Statement, Thread }
 import ./tokens { Token, Tokens }
 
 const max_nesting = 100
@@ -14,11 +14,19 @@ const keywords = """
   repeat semaphore signal thread true up var wait while
   """
 
-type Meaning = constant(Int) | variable(expression.Storage, Slots) | semaphore(Slots) | thread
+type Meaning =
+  | constant(Int)
+  | variable(expression.Storage, Slots)
+  | semaphore(Slots)
+  | monitor(Size)
+  | condition(monitor: Size, Slots)
+  | thread
 
 type Parser {
   tokens: Tokens,
   names: Map<Text, Meaning> = Map(),  // In the order that they were declared.
+  owners: Map<Text, Size> = Map(),    // The monitor that each guarded name belongs to.
+  inside: List<Size> = [],            // The monitors whose names may be used here.
   program: Program = Program {},
   body: Body? = none,  // The thread that's being read.
 }
@@ -29,6 +37,11 @@ fn is_name(token: Token) -> Bool { token.kind == :word and not keywords.words().
 fn Parser.known_name(edit self, what: Str) -> Meaning {
   token = @tokens.peek()
   if not is_name(token) { fail @tokens.expected(what) }
+  if @owners.get(token.text) is some(owner) and not @inside.has(owner) {
+    monitor = @program.monitors[owner].name
+    fail @tokens.error_at(token, "`{token.text}` can only be used inside `enter {monitor}`")
+  }
+
   _ = @tokens.next()
   @names.get(token.text) else fail @tokens.error_at(token, "`{token.text}` isn't declared above")
 }
@@ -73,12 +86,37 @@ fn Parser.declare_constant(edit self) {
   @names[name] = :constant(number)
 }
 
-fn Parser.declare_variable(edit self) {
+fn Parser.declare_variable(edit self, owner: Size?) {
   slots = @new_slots(@program.initial_values.size)
   initial = if @tokens.eat("=") { @constant() } else { 0 }
   @program.initial_values.grow_by(slots.size(), initial)
   @program.variables.push(slots)
-  @names[slots.name] = :variable(:shared, slots)
+  @names[slots.name] = :variable(if owner is none { :shared } else { :guarded }, slots)
+  if owner is some(monitor) { @owners[slots.name] = monitor }
+}
+
+fn Parser.declare_condition(edit self, monitor: Size) {
+  slots = @new_slots(@program.monitors[monitor].condition_count())
+  @program.monitors[monitor].conditions.push(slots)
+  @names[slots.name] = :condition(monitor, slots)
+  @owners[slots.name] = monitor
+}
+
+fn Parser.declare_monitor(edit self) {
+  name = @new_name()
+  monitor = @program.monitors.size
+  @names[name] = :monitor(monitor)
+  @program.monitors.push(MonitorLayout { name })
+  @tokens.demand("\{")
+  while not @tokens.eat("}") {
+    if @tokens.eat("var") {
+      @declare_variable(monitor)
+    } else if @tokens.eat("condition") {
+      @declare_condition(monitor)
+    } else if not @tokens.eat(";") {
+      fail @tokens.expected("`var`, `condition` or `}`")
+    }
+  }
 }
 
 fn Parser.declare_semaphore(edit self) {
@@ -105,7 +143,11 @@ fn Parser.declare_thread(edit self) {
 
 fn Parser.declare_final_assertion(edit self, start: Size) {
   @tokens.demand("assert")
+
+  // No thread is left by then, so every monitor's variables are safe to read.
+  @inside = List.filled_by(@program.monitors.size, monitor => monitor)
   assertion = @assertion()
+  @inside = []
   @program.final_assertions.push((assertion, @source_since(start)))
 }
 
@@ -114,15 +156,17 @@ fn Parser.declaration(edit self) {
   if @tokens.eat("const") {
     @declare_constant()
   } else if @tokens.eat("var") {
-    @declare_variable()
+    @declare_variable(none)
   } else if @tokens.eat("semaphore") {
     @declare_semaphore()
+  } else if @tokens.eat("monitor") {
+    @declare_monitor()
   } else if @tokens.eat("thread") {
     @declare_thread()
   } else if @tokens.eat("finally") {
     @declare_final_assertion(start)
   } else if not @tokens.eat(";") {
-    fail @tokens.expected("`const`, `var`, `semaphore`, `thread` or `finally`")
+    fail @tokens.expected("`const`, `var`, `semaphore`, `monitor`, `thread` or `finally`")
   }
 }
 

@@ -4,23 +4,28 @@ fn mistake_in(source: Str) -> Text {
 }
 
 test mistake_in {
-  ""                                      => "1:1 expected a thread, but found the end of the file"
-  `thread a {`                            => "1:11 expected a statement or `}`, but found the end of the file"
-  `thread a { x = 1 }`                    => "1:12 `x` isn't declared above"
-  `thread a { if 1 { var x } x = 1 }`     => "1:27 `x` isn't declared above"
-  `thread a { var x } thread b { var x }` => "none"
-  `var x thread a { var x }`              => "1:22 `x` is already declared"
-  `var while`                             => "1:5 expected a new name, but found `while`"
-  `const N = 1 thread a { N = 2 }`        => "1:24 `N` isn't a variable"
-  `thread a { assert a }`                 => "1:19 `a` isn't a variable or a constant"
-  `thread a[0] {}`                        => "1:10 an array's size has to be at least 1"
-  `var a[1000001]`                        => "1:7 an array's size can be at most 1,000,000"
-  `thread a { var b[2] }`                 => "1:17 an array has to be declared outside a thread"
-  `thread a { repeat me {} }`             => "1:19 this has to be a constant, so it can't use `me`"
-  `semaphore s = -1`                      => "1:15 a semaphore's count has to be at least 0"
-  `var x thread a { down x }`             => "1:23 `x` isn't a semaphore"
-  `semaphore s = 1 thread a { s = 2 }`    => "1:28 `s` isn't a variable"
-  `thread a {} finally assert me`         => "1:28 expected a value, but found `me`"
+  ""                                       => "1:1 expected a thread, but found the end of the file"
+  `thread a {`                             => "1:11 expected a statement or `}`, but found the end of the file"
+  `thread a { x = 1 }`                     => "1:12 `x` isn't declared above"
+  `thread a { if 1 { var x } x = 1 }`      => "1:27 `x` isn't declared above"
+  `thread a { var x } thread b { var x }`  => "none"
+  `var x thread a { var x }`               => "1:22 `x` is already declared"
+  `var while`                              => "1:5 expected a new name, but found `while`"
+  `const N = 1 thread a { N = 2 }`         => "1:24 `N` isn't a variable"
+  `thread a { assert a }`                  => "1:19 `a` isn't a variable or a constant"
+  `thread a[0] {}`                         => "1:10 an array's size has to be at least 1"
+  `var a[1000001]`                         => "1:7 an array's size can be at most 1,000,000"
+  `thread a { var b[2] }`                  => "1:17 an array has to be declared outside a thread"
+  `thread a { repeat me {} }`              => "1:19 this has to be a constant, so it can't use `me`"
+  `semaphore s = -1`                       => "1:15 a semaphore's count has to be at least 0"
+  `var x thread a { down x }`              => "1:23 `x` isn't a semaphore"
+  `semaphore s = 1 thread a { s = 2 }`     => "1:28 `s` isn't a variable"
+  `monitor m { var x } thread a { x = 1 }` => "1:32 `x` can only be used inside `enter m`"
+  `monitor m { condition c } thread a { enter m {} wait c }` => "1:54 `c` can only be used inside `enter m`"
+  `monitor m {} thread a { enter m { enter m {} } }` => "1:41 this is already inside `m`"
+  `semaphore s = 1 thread a { wait s }`    => "1:33 use `down` and `up` on a semaphore"
+  `monitor m { var x } thread a {} finally assert x` => "none"
+  `thread a {} finally assert me`          => "1:28 expected a value, but found `me`"
 }
 
 expect mistake_in("thread a \{" + "loop \{".repeat(500)).ends_with("this is nested over 100 deep")

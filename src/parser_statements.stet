@@ -16,7 +16,7 @@ fn Parser.source_since(self, start: Size) -> Source {
 
 // Adds a statement that began at the token `start`.
 fn Parser.emit(edit self, take action: Action, start: Size) {
-  statement = Statement { action, source: @source_since(start) }
+  statement = Statement { action, source: @source_since(start), inside: @inside }
   @current_body().code.push(statement)
 }
 
@@ -57,6 +57,8 @@ fn Parser.statement(edit self) {
     "if" => @if_statement()
     "while" | "loop" | "repeat" => @loop_statement(start)
     "down" | "up" => @semaphore_statement(start)
+    "enter" => @enter_statement(start)
+    "wait" | "signal" => @condition_statement(start)
     "assert" => {
       _ = @tokens.next()
       assertion = @assertion()
@@ -148,4 +150,37 @@ fn Parser.semaphore_statement(edit self, start: Size) {
     @known_name("a semaphore") else fail @tokens.error_at(token, "`{token.text}` isn't a semaphore")
   reference = @reference(slots)
   @emit(if is_down { :down(reference) } else { :up(reference) }, start)
+}
+
+fn Parser.enter_statement(edit self, start: Size) {
+  @tokens.demand("enter")
+  token = @tokens.peek()
+  :monitor(monitor) =
+    @known_name("a monitor") else fail @tokens.error_at(token, "`{token.text}` isn't a monitor")
+  if @inside.has(monitor) {
+    fail @tokens.error_at(token, "this is already inside `{token.text}`")
+  }
+
+  @emit(:enter(monitor), start)
+  @inside.push(monitor)
+  @block()
+  source = Source { line: @tokens.line_of(@tokens.at - 1), text: "leave {token.text}" }
+  @current_body().code.push(Statement { action: :leave(monitor), source, inside: @inside })
+  _ = @inside.pop()
+}
+
+fn Parser.condition_statement(edit self, start: Size) {
+  keyword = @tokens.next().text
+  token = @tokens.peek()
+  (monitor, slots) = match @known_name("a condition") {
+    :condition(monitor, slots) => (monitor, slots)
+    :semaphore(_) => fail @tokens.error_at(token, "use `down` and `up` on a semaphore")
+    else => fail @tokens.error_at(token, "`{token.text}` isn't a condition")
+  }
+
+  reference = @reference(slots)
+  @emit(
+    if keyword == "wait" { :wait(monitor, reference) } else { :signal(monitor, reference) },
+    start,
+  )
 }

@@ -14,22 +14,33 @@ pub type Action =
   | assertion(Assertion)
   | down(Reference)
   | up(Reference)
+  | enter(monitor: Size)
+  | leave(monitor: Size)
+  | wait(monitor: Size, Reference)
+  | signal(monitor: Size, Reference)
 
 pub data Source { line: Int, text: Text }
-pub data Statement { action: Action, source: Source }
+
+// `inside` has the monitors whose blocks surround the statement.
+pub data Statement { action: Action, source: Source, inside: List<Size> }
 
 // The threads of an array share one body. Local variable 0 is `me`.
 pub data Body { code: List<Statement> = [], local_count: Size = 1 }
 pub data Thread { name: Text, body: Size, me: Int }
+
+pub data MonitorLayout { name: Text, conditions: List<Slots> = [] }
 
 pub data Program {
   variables: List<Slots> = [],
   initial_values: List<Int> = [],
   semaphores: List<Slots> = [],
   initial_counts: List<Count> = [],
+  monitors: List<MonitorLayout> = [],
   bodies: List<Body> = [],
   threads: List<Thread> = [],
   final_assertions: List<(Assertion, Source)> = [],
 }
 
 pub fn Program.body_of(self, thread: Int) -> read Body { @bodies[@threads[thread].body] }
+
+pub fn MonitorLayout.condition_count(self) -> Size { @conditions.sum(slots => slots.size()) }
