@@ -1,0 +1,61 @@
+// Runs a program under one schedule.
+import random
+import ./machine { Event, Failure, State }
+import ./monitor { Rule }
+import ./program { Program, Source }
+
+// The chosen threads move first. Then the seed picks, and with no seed the run stops.
+pub data Plan { chosen: List<Int> = [], seed: Int? = none, max_steps: Size? = none }
+pub data Step { number: Int, thread: Int, source: Source, event: Event }
+
+pub type Ending =
+  | finished
+  | deadlocked
+  | failed(Failure)
+  | out_of_schedule
+  | out_of_steps
+  | cannot_move(thread: Int)
+
+// A step that fails is counted.
+pub data Outcome { ending: Ending, steps: Int, state: State }
+
+pub fn run<E>(program: Program, rule: Rule, plan: Plan, watch: fn(Step, State) fails E) -> Outcome {
+  var state = State(program, rule), steps = 0, rng = plan.seed.map(seed => random.new(seed))
+  loop {
+    chosen = plan.chosen.get(steps)
+    ready = match state.standing(program) {
+      :running(ready) => ready
+      :deadlocked => return Outcome { ending: :deadlocked, steps, state }
+      :finished => {
+        state.check_final_assertions(program) catch failure {
+          return Outcome { ending: :failed(failure), steps, state }
+        }
+
+        ending: Ending = if chosen is some(thread) { :cannot_move(thread) } else { :finished }
+        return Outcome { ending, steps, state }
+      }
+    }
+
+    if steps == plan.max_steps { return Outcome { ending: :out_of_steps, steps, state } }
+    thread = chosen else {
+      edit picker = rng else return Outcome { ending: :out_of_schedule, steps, state }
+      ready[picker.below(ready.size)]
+    }
+
+    if not ready.has(thread) {
+      return Outcome { ending: :cannot_move(thread), steps, state }
+    }
+
+    steps += 1
+    source = state.statement_of(program, thread).source
+    event = state.step(program, thread) catch failure {
+      return Outcome { ending: :failed(failure), steps, state }
+    }
+
+    watch(Step { number: steps, thread, source, event }, state)
+  }
+}
+
+pub fn run_unwatched(program: Program, rule: Rule, plan: Plan) -> Outcome {
+  run(program, rule, plan, (_, _) => {})
+}
