@@ -95,11 +95,15 @@ fn Parser.assignment(edit self, start: Size) {
   @emit(if can_race { :update(target, value) } else { :assign(target, value) }, start)
 }
 
+// The message isn't kept, since a failure quotes the whole statement.
 fn Parser.assertion(edit self) -> Assertion {
   condition = @expression()
-  if not @tokens.eat(",") { return Assertion { condition, message: none } }
-  if @tokens.peek().kind != :quoted { fail @tokens.expected("a message in quotes") }
-  Assertion { condition, message: @tokens.next().text.trim_chars("\"") }
+  if @tokens.eat(",") {
+    if @tokens.peek().kind != :quoted { fail @tokens.expected("a message in quotes") }
+    _ = @tokens.next()
+  }
+
+  Assertion { condition }
 }
 
 fn Parser.if_statement(edit self) {

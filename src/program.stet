@@ -2,7 +2,7 @@
 import ./expression { Expr, Reference, Slots, Variable }
 import ./semaphore { Count }
 
-pub data Assertion { condition: Expr, message: Text? }
+pub data Assertion { condition: Expr }
 
 // A target is a position in the same thread's code. Every action but a jump takes a step.
 pub type Action =

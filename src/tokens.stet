@@ -47,9 +47,13 @@ fn scan_token(edit input: scan.Scanner, first: u8) -> Kind {
   }
 
   if input.eat("\"") {
-    _ = input.eat_until_one_of(quote_ends)
+    message = input.eat_until_one_of(quote_ends)
     if not input.eat("\"") {
       fail input.error_at(start, "this quote isn't closed on its line")
+    }
+
+    if message.chars.any(c => c.is_unsafe_to_print()) {
+      fail input.error_at(start, "a message can't have a control character")
     }
 
     return :quoted

@@ -4,6 +4,7 @@ expect texts("x<=y1 // no\n=-12") == ["x", "<=", "y1", "=", "-", "12", ""]
 expect texts(`a, "b // c"`) == ["a", ",", `"b // c"`, ""]
 expect texts("a\n  \"b\nc\"") fails scan.ParseError { line: 2, column: 3, .. }
 expect texts("a && b") fails scan.ParseError { line: 1, column: 3, .. }
+expect texts("\"\u{1b}[2J\"") fails scan.ParseError { line: 1, column: 1, .. }
 expect texts("é") fails scan.ParseError { line: 1, column: 1, .. }
 
 test "a statement that spans lines is quoted on one" {

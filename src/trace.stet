@@ -1,9 +1,11 @@
-// Puts the steps of a run, and its queues, into words.
+// Puts the steps of a run, its queues and its ending into words.
+part trace_endings
+
 import ./expression { Slots }
-import ./machine { Event, State }
+import ./machine { Event, Failure, State }
 import ./monitor { Monitor, Rule }
-import ./program { MonitorLayout, Program }
-import ./runner { Step }
+import ./program { MonitorLayout, Program, Source }
+import ./runner { Outcome, Step }
 
 const indent = "        "
 
@@ -15,20 +17,18 @@ fn queue(program: Program, label: Str, threads: [Int]) -> Text {
   "{label} [{names(program, threads)}]"
 }
 
+fn located(program: Program, thread: Int?, source: Source) -> Text {
+  who = if thread is some(number) { "{program.threads[number].name}, " } else { "" }
+  "{who}line {source.line}: {source.text}"
+}
+
 fn slot_name(slots: Slots, slot: Size) -> Text {
   if slots.array_size is none { slots.name } else { "{slots.name}[{slot - slots.first}]" }
 }
 
-// Describes every slot of these names, given its name and its number.
-fn each_slot(declared: [Slots], describe: fn(Str, Size) -> Text) -> List<Text> {
-  var parts = List<Text>()
-  for slots in declared {
-    for slot in slots.first..slots.first + slots.size() {
-      parts.push(describe(slot_name(slots, slot), slot))
-    }
-  }
-
-  parts
+// The name of every slot, in the order that they're numbered.
+fn slot_names(declared: [Slots]) -> List<Text> {
+  declared.flat_map(slots => List.filled_by(slots.size(), at => slot_name(slots, slots.first + at)))
 }
 
 fn monitor_line(program: Program, rule: Rule, layout: MonitorLayout, monitor: Monitor) -> Text {
@@ -41,10 +41,10 @@ fn monitor_line(program: Program, rule: Rule, layout: MonitorLayout, monitor: Mo
     },
   ]
 
-  parts += each_slot(
-    layout.conditions,
-    (name, slot) => queue(program, name, monitor.conditions[slot]),
-  )
+  for slot, name in slot_names(layout.conditions) {
+    parts.push(queue(program, name, monitor.conditions[slot]))
+  }
+
   "{layout.name}: {parts.join(", ")}"
 }
 
@@ -52,10 +52,11 @@ fn monitor_line(program: Program, rule: Rule, layout: MonitorLayout, monitor: Mo
 pub fn queues(program: Program, state: State) -> Text {
   ready: List<Int> = if state.standing(program) is :running(threads) { threads } else { [] }
   var lines: List<Text> = [queue(program, "ready", ready)]
-  semaphores = each_slot(program.semaphores, (name, slot) => {
+  var semaphores = List<Text>()
+  for slot, name in slot_names(program.semaphores) {
     semaphore = state.semaphores[slot]
-    queue(program, "{name} = {semaphore.count}", semaphore.queue)
-  })
+    semaphores.push(queue(program, "{name} = {semaphore.count}", semaphore.queue))
+  }
 
   if not semaphores.is_empty() { lines.push(semaphores.join(", ")) }
   for at, layout in program.monitors {
@@ -108,6 +109,6 @@ pub fn start(program: Program, rule: Rule) -> Text {
 
 pub fn step(program: Program, taken: Step, after: State) -> Text {
   number = "{taken.number}".pad_start(4)
-  statement = "{program.threads[taken.thread].name}, line {taken.source.line}: {taken.source.text}"
+  statement = located(program, taken.thread, taken.source)
   "{number}  {statement}  -> {effect(program, after, taken.event)}\n" + queues(program, after)
 }
