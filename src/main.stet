@@ -6,6 +6,7 @@ import ./monitor { Rule }
 import ./parser
 import ./program { Program }
 import ./runner { Ending, Plan }
+import ./schedule
 import ./trace
 
 // Runs threads that use semaphores and monitors, under Hoare's or Mesa's rule for a signal.
@@ -14,13 +15,17 @@ type Command =
 
 data RunOptions {
   signal: Rule = :mesa,  // whether a signal hands the monitor over, or only makes a waiter ready
-  seed: Int = 1,         // pick threads at random, from this seed
+  schedule: Text?,       // move these threads first, as in consumer.0:3,producer
+  seed: Int?,            // then pick threads at random (with no --schedule, 1 by default)
   steps: Size?,          // stop after this many steps
   quiet: Bool,           // print only how the run ended
 }
 
 Command is cli.Cli
-RunOptions is cli.Cli { signal as "--signal", quiet as "-q --quiet" }
+
+RunOptions is cli.Cli {
+  signal as "--signal RULE", schedule as "--schedule THREADS", quiet as "-q --quiet"
+}
 
 table Exit    | code: u8 {
   all_well    | 0
@@ -50,11 +55,21 @@ fn exit_for(ending: Ending) -> Exit {
   }
 }
 
+fn plan_for(program: Program, options: RunOptions) -> Plan {
+  text = options.schedule else return Plan { seed: options.seed else 1, max_steps: options.steps }
+  chosen = schedule.parse(program, text) catch e {
+    fail BadInput { message: "--schedule: {e.message}" }
+  }
+
+  Plan { chosen, seed: options.seed, max_steps: options.steps }
+}
+
 fn run(program: Program, options: RunOptions, print: fn([u8]) fails io.Error) -> Exit {
   rule = options.signal
-  plan = Plan { seed: options.seed, max_steps: options.steps }
+  plan = plan_for(program, options)
   if not options.quiet {
-    print("Under {rule.name}, {rule.meaning}. The seed is {options.seed}.\n\n")
+    seeded = if plan.seed is some(seed) { " The seed is {seed}." } else { "" }
+    print("Under {rule.name}, {rule.meaning}.{seeded}\n\n")
     print(trace.start(program, rule))
   }
 

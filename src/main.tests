@@ -46,6 +46,38 @@ test "a seed gives the same run every time" with scenarios {
   })
 }
 
+test "a chosen schedule lets a second consumer steal an item, but only under mesa" with scenarios {
+  with_program("", () => {
+    theft = "--schedule consumer.0:3,producer:7,consumer.1:6,consumer.0:2"
+    expect run_command("run buffer_if.wake -q {theft}") == CommandResult {
+      exit_code: 1,
+      stdout: lines([
+        "Assertion failed at step 18.",
+        `  consumer.0, line 25: assert count > 0, "took from an empty buffer"`,
+        "  where count = 0",
+      ]),
+    }
+
+    expect run_command("run buffer_if.wake -q --signal hoare {theft}") == CommandResult {
+      exit_code: 2,
+      stdout: "The schedule can't go on after 9 steps: producer waits for consumer.0 to leave buffer.\n",
+    }
+  })
+}
+
+test "a run stops with its schedule, unless a seed takes over" with scenarios {
+  with_program(`thread t[2] { var x }`, () => {
+    expect run_command("run p -q --schedule t.1")
+      == CommandResult { exit_code: 3, stdout: "Stopped after 1 step, where the schedule ends.\n" }
+    expect run_command("run p -q --schedule t.1 --seed 5")
+      == CommandResult { stdout: "Finished after 2 steps.\n" }
+    expect run_command("run p --schedule t") == CommandResult {
+      exit_code: 2,
+      stderr: "wakeup: --schedule: there's no thread `t`. The threads are t.0, t.1\n",
+    }
+  })
+}
+
 test "--steps stops a program that never ends" with scenarios {
   with_program(`thread t { loop {} }`, () => {
     expect run_command("run p -q --steps 5")

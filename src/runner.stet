@@ -3,9 +3,10 @@ import random
 import ./machine { Event, Failure, State }
 import ./monitor { Rule }
 import ./program { Program, Source }
+import ./schedule { Schedule }
 
 // The chosen threads move first. Then the seed picks, and with no seed the run stops.
-pub data Plan { chosen: List<Int> = [], seed: Int? = none, max_steps: Size? = none }
+pub data Plan { chosen: Schedule = Schedule.of([]), seed: Int? = none, max_steps: Size? = none }
 pub data Step { number: Int, thread: Int, source: Source, event: Event }
 
 pub type Ending =
@@ -21,8 +22,9 @@ pub data Outcome { ending: Ending, steps: Int, state: State }
 
 pub fn run<E>(program: Program, rule: Rule, plan: Plan, watch: fn(Step, State) fails E) -> Outcome {
   var state = State(program, rule), steps = 0, rng = plan.seed.map(seed => random.new(seed))
+  var schedule = copy plan.chosen
   loop {
-    chosen = plan.chosen.get(steps)
+    chosen = schedule.next()
     ready = match state.standing(program) {
       :running(ready) => ready
       :deadlocked => return Outcome { ending: :deadlocked, steps, state }

@@ -1,10 +1,11 @@
 import ./parser
 import ./runner { Plan }
+import ./schedule { Schedule }
 
 fn steps_of(source: Str, rule: Rule, chosen: [Int]) -> List<Text> {
   program = parser.parse(source)
   var steps = List<Text>()
-  _ = runner.run(program, rule, Plan { chosen }, (taken, after) => {
+  _ = runner.run(program, rule, Plan { chosen: Schedule.of(chosen) }, (taken, after) => {
     steps.push(step(program, taken, after))
   })
 

@@ -1,9 +1,10 @@
 import ./parser
 import ./runner { Plan }
+import ./schedule { Schedule }
 
 fn ending_of(source: Str, chosen: [Int]) -> Text {
   program = parser.parse(source)
-  ending(program, runner.run_unwatched(program, :hoare, Plan { chosen }))
+  ending(program, runner.run_unwatched(program, :hoare, Plan { chosen: Schedule.of(chosen) }))
 }
 
 expect ending_of(`var x var a[2] = 3 thread t { x = 1 }`, [0])
