@@ -212,6 +212,12 @@ fn State.perform(edit self, program: Program, thread: Int, statement: Statement)
       @admit_occupant(program, monitor)
       return :signaled(monitor, if woken is some(waiter) { [waiter] } else { [] })
     }
+    :broadcast(monitor, condition) => {
+      slot = condition.slot(@memory(thread))
+      woken = @monitors[monitor].broadcast(slot, @rule)
+      @admit_occupant(program, monitor)
+      return :signaled(monitor, woken)
+    }
     :jump(_) => panic("a thread never rests on a jump")
   }
 

@@ -91,6 +91,17 @@ test "a signal that comes before the wait is lost" {
   expect standing_after(handshake, [1, 1, 1, 1, 0, 0], each(Rule.all)) == :deadlocked
 }
 
+test "a broadcast wakes every waiter, and under Hoare's rule they go before the signaler" {
+  source = [
+    `monitor m { var x; condition c }`,
+    `thread waiter[2] { enter m { wait c; x = x * 10 + me + 1 } }`,
+    `thread signaler { enter m { broadcast c; x = x * 10 + 3 } }`,
+  ].join("\n")
+  expect run_to_end(source, rule: :hoare).shared == [123]
+  expect run_to_end(source, rule: :mesa).shared == [312]
+  expect standing_after(source, [2, 2, 2, 2, 0, 0, 1, 1], each(Rule.all)) == :deadlocked
+}
+
 test "a wait gives up only its own monitor" {
   source = [
     `monitor outer {}`,

@@ -7,11 +7,11 @@ pub table Rule | meaning: Str {
 }
 
 // A thread that has asked to enter and hasn't left is in one of these places, and only the occupant
-// is active. Each list has the thread that has waited longest first.
+// is active. Each queue is served from its front.
 pub type Monitor {
   pub readonly occupant: Int?,
   pub readonly entry: List<Int>,
-  pub readonly urgent: List<Int>,    // Under Hoare's rule, threads that handed the monitor over.
+  pub readonly urgent: List<Int>,    // Under Hoare's rule, threads that go before any at the entry.
   pub readonly signaled: List<Int>,  // Under Mesa's, woken threads that have yet to enter again.
   pub readonly conditions: List<List<Int>>,
 }
@@ -140,6 +140,35 @@ pub fn Monitor.signal(edit self, condition: Size, rule: Rule) -> Int? {
       @occupant = woken
     }
     :mesa => @signaled.push(woken)
+  }
+
+  woken
+}
+
+// The occupant wakes all of the condition's waiters, and gets their numbers. Under Hoare's rule
+// they have the monitor in turn, before anyone else does.
+pub fn Monitor.broadcast(edit self, condition: Size, rule: Rule) -> List<Int> {
+  require @occupant is not none, condition < @conditions.size
+  claim result == (old @conditions)[condition] and @conditions[condition].is_empty()
+  claim if result.is_empty() { self == old self }
+  claim if not result.is_empty() and old @occupant is some(signaler) {
+    match rule {
+      :hoare => @occupant == result[0] and @urgent == result[1..] + old @urgent + [signaler]
+      :mesa => @occupant == signaler and @signaled == old @signaled + result
+    }
+  }
+
+  claim every thread: Int { @places(thread) == (old self).places(thread) }
+
+  signaler = @occupant else panic("the monitor is occupied")
+  if @conditions[condition].is_empty() { return [] }
+  woken = replace(edit @conditions[condition], [])
+  match rule {
+    :hoare => {
+      @urgent = woken[1..] + @urgent + [signaler]
+      @occupant = woken[0]
+    }
+    :mesa => @signaled.extend(woken)
   }
 
   woken

@@ -58,7 +58,7 @@ fn Parser.statement(edit self) {
     "while" | "loop" | "repeat" => @loop_statement(start)
     "down" | "up" => @semaphore_statement(start)
     "enter" => @enter_statement(start)
-    "wait" | "signal" => @condition_statement(start)
+    "wait" | "signal" | "broadcast" => @condition_statement(start)
     "assert" => {
       _ = @tokens.next()
       assertion = @assertion()
@@ -183,8 +183,11 @@ fn Parser.condition_statement(edit self, start: Size) {
   }
 
   reference = @reference(slots)
-  @emit(
-    if keyword == "wait" { :wait(monitor, reference) } else { :signal(monitor, reference) },
-    start,
-  )
+  action: Action = match keyword {
+    "wait" => :wait(monitor, reference)
+    "signal" => :signal(monitor, reference)
+    else => :broadcast(monitor, reference)
+  }
+
+  @emit(action, start)
 }

@@ -18,6 +18,7 @@ pub type Action =
   | leave(monitor: Size)
   | wait(monitor: Size, Reference)
   | signal(monitor: Size, Reference)
+  | broadcast(monitor: Size, Reference)
 
 pub data Source { line: Int, text: Text }
 

@@ -9,8 +9,8 @@ import ./runner { Outcome, Step }
 
 const indent = "        "
 
-fn names(program: Program, threads: [Int]) -> Text {
-  threads.map(thread => program.threads[thread].name).join(" ")
+fn names(program: Program, threads: [Int], separator: Str = " ") -> Text {
+  threads.map(thread => program.threads[thread].name).join(separator)
 }
 
 fn queue(program: Program, label: Str, threads: [Int]) -> Text {
@@ -97,8 +97,8 @@ fn effect(program: Program, state: State, event: Event) -> Text {
     :waited(monitor) => "sleeps, and {successor(program, state, monitor)}"
     :signaled(_, woken) if woken.is_empty() => "lost, as nobody is waiting"
     :signaled(monitor, woken) => match state.rule {
-      :hoare => "hands {program.monitors[monitor].name} to {names(program, woken)}"
-      :mesa => "makes {names(program, woken)} ready, and stays inside"
+      :hoare => "hands {program.monitors[monitor].name} to {names(program, woken, ", then ")}"
+      :mesa => "makes {names(program, woken, " and ")} ready, and stays inside"
     }
   }
 }
