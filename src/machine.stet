@@ -1,4 +1,5 @@
 // The state of a running program, and what one step of one thread does to it.
+import bytes { Bytes }
 import ./expression { Expr, Fault, Memory, Slots, Variable }
 import ./monitor { Monitor, Rule }
 import ./program { Assertion, Program, Source, Statement }
@@ -21,6 +22,8 @@ pub type State {
   pub readonly semaphores: List<Semaphore>,
   pub readonly monitors: List<Monitor>,
 }
+
+pub State is Bytes
 
 // What a step did.
 pub type Event =

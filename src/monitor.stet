@@ -1,4 +1,5 @@
 // A monitor and its condition variables. A thread is known here only by its number.
+import bytes { Bytes }
 
 // What a signal does when there's a waiter.
 pub table Rule | meaning: Str {
@@ -17,6 +18,8 @@ pub type Monitor {
 }
   // Nobody waits for a monitor that's free.
   claim @occupant is not none or (@entry.is_empty() and @urgent.is_empty())
+
+pub Monitor is Bytes
 
 spec fn times_in(queue: [Int], thread: Int) -> Int { queue.count(each => each == thread) }
 

@@ -1,5 +1,6 @@
 // A counting semaphore, whose waiters get through in the order that they came. A thread is known
 // here only by its number.
+import bytes { Bytes }
 
 pub type Count = Int where it >= 0
 pub data CountOverflow {}
@@ -7,6 +8,8 @@ pub data CountOverflow {}
 pub type Semaphore { pub readonly count: Count, pub readonly queue: List<Int> }
   // Nobody waits while there's something to take.
   claim @count == 0 or @queue.is_empty()
+
+pub Semaphore is Bytes
 
 pub fn Semaphore.new(count: Count) -> Semaphore {
   claim result.count == count and result.queue.is_empty()

@@ -1,0 +1,31 @@
+import ./parser
+
+fn verdict_on(source: Str, max_bytes: Int = 1_000_000) -> Verdict {
+  search(parser.parse(source), :mesa, max_bytes)
+}
+
+fn breaking_schedule(source: Str) -> Text? {
+  :broken(plan) = verdict_on(source) else return none
+  plan.chosen.written(parser.parse(source))
+}
+
+test breaking_schedule {
+  `var x thread t[2] { x = x + 1 } finally assert x == 2`      => "t.0,t.1,t.0,t.1"
+  `var x thread a { x = 1; x = 0 } thread b { assert x == 0 }` => "a,b"
+  `thread a { var x; assert 0 } thread b { var x = 1 / 0 }`    => "b"
+  `semaphore s[2] = 1 thread t[2] { down s[me]; down s[1 - me]; up s[0]; up s[1] }` => "t.0,t.1,t.0,t.1"
+  `thread a {} finally assert 0`                               => ""
+  `var x semaphore s = 1 thread t[2] { down s; x = x + 1; up s } finally assert x == 2` => none
+}
+
+expect verdict_on(`thread t[2] { var x }`) is :safe(4, true)
+expect verdict_on(`semaphore s = 1 thread t[2] { loop { down s; up s } }`) is :safe(_, false)
+
+test "a search that's cut short never says that a program is safe" {
+  expect verdict_on(`var x thread t { repeat 50 { x = x + 1 } }`, 1000) is :undecided(_)
+}
+
+test "a seed finds a failure that's too deep for the search" {
+  expect verdict_on(`var x thread t { loop { x = x + 1; assert x < 100 } }`, 1000)
+    is :broken(Plan { seed: 1, .. })
+}
