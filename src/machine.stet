@@ -23,7 +23,7 @@ pub type State {
   pub readonly monitors: List<Monitor>,
 }
 
-pub State is Bytes
+pub State is Bytes { is_saved = false }
 
 // What a step did.
 pub type Event =

@@ -2,16 +2,19 @@
 import cli
 import io
 import system
+import ./comparison
 import ./monitor { Rule }
 import ./parser
 import ./program { Program }
 import ./runner { Ending, Plan }
 import ./schedule
+import ./search
 import ./trace
 
 // Runs threads that use semaphores and monitors, under Hoare's or Mesa's rule for a signal.
 type Command =
-  | run(file: cli.File, RunOptions)  // run one schedule, and print the queues at each step
+  | run(file: cli.File, RunOptions)          // run one schedule, and print the queues at each step
+  | compare(file: cli.File, CompareOptions)  // try every schedule under both rules
 
 data RunOptions {
   signal: Rule = :mesa,  // whether a signal hands the monitor over, or only makes a waiter ready
@@ -21,7 +24,14 @@ data RunOptions {
   quiet: Bool,           // print only how the run ended
 }
 
+data CompareOptions {
+  memory: Megabytes = 256,  // give up once the states under one rule fill about this much
+}
+
+type Megabytes = u32 where it >= 1
+
 Command is cli.Cli
+CompareOptions is cli.Cli { memory as "--memory MB" }
 
 RunOptions is cli.Cli {
   signal as "--signal RULE", schedule as "--schedule THREADS", quiet as "-q --quiet"
@@ -82,6 +92,19 @@ fn run(program: Program, options: RunOptions, print: fn([u8]) fails io.Error) ->
   exit_for(outcome.ending)
 }
 
+fn compare(file: cli.File, options: CompareOptions, print: fn([u8]) fails io.Error) -> Exit {
+  program = load(file)
+  verdicts = [Rule.hoare, :mesa].map(rule => {
+    verdict = search.search(program, rule, Int(options.memory) * 1_000_000)
+    print(comparison.finding(file.text(), program, rule, verdict) + "\n")
+    verdict
+  })
+
+  print("{comparison.conclusion(verdicts[0], verdicts[1])}\n")
+  if verdicts.any(verdict => verdict is :broken(_)) { return :found_bug }
+  if verdicts.any(verdict => verdict is :undecided(_)) { :undecided } else { :all_well }
+}
+
 fn complain(exit: Exit, message: Str) -> u8 {
   io.report(exit.code, "wakeup: {system.unquoted_line(message)}")
 }
@@ -92,6 +115,7 @@ fn main() -> u8 {
   io.with_stdout(print => {
     exit = match command {
       :run(file, options) => run(load(file), options, print)
+      :compare(file, options) => compare(file, options, print)
     }
   }) catch e {
     return match e {

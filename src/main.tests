@@ -85,6 +85,29 @@ test "--steps stops a program that never ends" with scenarios {
   })
 }
 
+fn conclusion_on(arguments: Str) -> (Int, Text) {
+  result = run_command("compare {arguments}")
+  (result.exit_code, "{result.stdout.lines().last() else ""}")
+}
+
+test "compare says which rule a program relies on" with scenarios {
+  with_program(`thread t { assert false }`, () => {
+    expect conclusion_on("buffer_if.wake")
+      == (1, "The program relies on a signal handing the monitor over at once.")
+    expect conclusion_on("signal_first.wake")
+      == (1, "The program relies on the signaler keeping the monitor.")
+    expect conclusion_on("buffer_while.wake") == (0, "The program is safe under both rules.")
+    expect conclusion_on("p") == (1, "The program is broken under both rules.")
+  })
+}
+
+test "compare admits that it ran out of room" with scenarios {
+  with_program(`var a[100] thread t { repeat 3000 { a[0] = a[0] + 1 } }`, () => {
+    expect conclusion_on("p --memory 1")
+      == (3, "No failure was found, but some schedules weren't tried. Raise --memory to try more.")
+  })
+}
+
 test "bad input is refused before anything runs" with scenarios {
   with_program("\u{feff}thread t \{\r\n  x = 1\r\n}", () => {
     expect run_command("run p")

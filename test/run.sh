@@ -31,6 +31,16 @@ echo 'thread t { loop {} }' > endless
 "$PROGRAM" run endless | head -n 100 > out
 expect_text out 't, line 1: loop'
 
+# The command that compare prints shows the same failure, even for an odd name or no steps at all.
+wakeup() { "$PROGRAM" "$@"; }
+for threads in 'thread t[2] { x = x + 1 }' 'thread t {}'; do
+  echo "var x $threads finally assert x == 2" > "ann's race"
+  expect_exit 1 "$PROGRAM" compare "ann's race"
+  replay=$(sed -n 's/^  To watch it: //p' out | head -n 1)
+  expect_exit 1 eval "$replay"
+  expect_text out 'finally assert x == 2'
+done
+
 expect_exit 2 "$PROGRAM" run missing
 expect_text err 'no such file or folder'
 

@@ -1,0 +1,49 @@
+// Says what the search found under each rule, and what that shows about the program.
+import shlex
+import ./monitor { Rule }
+import ./program { Program }
+import ./runner { Plan }
+import ./search { Verdict }
+import ./trace
+
+pub table conclusion(hoare: Verdict, mesa: Verdict) -> Str {
+  :safe(_, _)   | :safe(_, _)   => "The program is safe under both rules."
+  :safe(_, _)   | :broken(_)    => "The program relies on a signal handing the monitor over at once."
+  :broken(_)    | :safe(_, _)   => "The program relies on the signaler keeping the monitor."
+  :broken(_)    | :broken(_)    => "The program is broken under both rules."
+  :broken(_)    | :undecided(_) => "The program is broken under hoare, and may be under mesa."
+  :undecided(_) | :broken(_)    => "The program is broken under mesa, and may be under hoare."
+  _             | _             => "No failure was found, but some schedules weren't tried. Raise --memory to try more."
+}
+
+fn replay_command(file: Str, program: Program, rule: Rule, plan: Plan) -> Text {
+  choice = if plan.seed is some(seed) {
+    "--seed {seed}"
+  } else {
+    "--schedule {shlex.quote(plan.chosen.written(program))}"
+  }
+
+  "wakeup run {shlex.quote(file)} --signal {rule.name} {choice}"
+}
+
+fn counted(states: Int) -> Text {
+  if states == 1 { "1 state" } else { "{states.with_commas()} states" }
+}
+
+pub fn finding(file: Str, program: Program, rule: Rule, verdict: Verdict) -> Text {
+  text: Text = match verdict {
+    :safe(states, can_finish) => {
+      note = if can_finish { "" } else { "\nNo schedule finishes, either: it runs forever." }
+      "No schedule fails or deadlocks, in all {counted(states)}.{note}"
+    }
+    :broken(plan) => {
+      outcome = runner.run_unwatched(program, rule, plan)
+      if outcome.ending is not (:deadlocked | :failed(_)) { panic("a failure can be replayed") }
+      "{trace.ending(program, outcome)}To watch it: {replay_command(file, program, rule, plan)}"
+    }
+    :undecided(states) =>
+      "Undecided: nothing failed in the first {counted(states)}, or with {search.seed_count} seeds."
+  }
+
+  "Under {rule.name}, {rule.meaning}.\n" + text.lines().map(line => "  {line}\n").join("")
+}
