@@ -97,6 +97,9 @@ test "compare says which rule a program relies on" with scenarios {
     expect conclusion_on("signal_first.wake")
       == (1, "The program relies on the signaler keeping the monitor.")
     expect conclusion_on("buffer_while.wake") == (0, "The program is safe under both rules.")
+    expect conclusion_on("buffer_semaphores.wake") == (0, "The program is safe under both rules.")
+    expect conclusion_on("philosophers.wake") == (1, "The program is broken under both rules.")
+    expect conclusion_on("lost_signal.wake") == (1, "The program is broken under both rules.")
     expect conclusion_on("p") == (1, "The program is broken under both rules.")
   })
 }
