@@ -26,9 +26,7 @@ fn replay_command(file: Str, program: Program, rule: Rule, plan: Plan) -> Text {
   "wakeup run {shlex.quote(file)} --signal {rule.name} {choice}"
 }
 
-fn counted(states: Int) -> Text {
-  if states == 1 { "1 state" } else { "{states.with_commas()} states" }
-}
+fn counted(states: Int) -> Text { states.with_noun("state", "states") }
 
 pub fn finding(file: Str, program: Program, rule: Rule, verdict: Verdict) -> Text {
   text: Text = match verdict {
@@ -41,8 +39,7 @@ pub fn finding(file: Str, program: Program, rule: Rule, verdict: Verdict) -> Tex
       if outcome.ending is not (:deadlocked | :failed(_)) { panic("a failure can be replayed") }
       "{trace.ending(program, outcome)}To watch it: {replay_command(file, program, rule, plan)}"
     }
-    :undecided(states) =>
-      "Undecided: nothing failed in the first {counted(states)}, or with {search.seed_count} seeds."
+    :undecided(states) => "Undecided: nothing failed in the first {counted(states)}, or with {search.seed_count(states).with_noun("seed", "seeds")}."
   }
 
   "Under {rule.name}, {rule.meaning}.\n" + text.lines().map(line => "  {line}\n").join("")

@@ -11,9 +11,11 @@ pub type Verdict = safe(states: Size, can_finish: Bool) | broken(Plan) | undecid
 // About what a state takes in memory, besides its own bytes.
 const bytes_per_entry = 100
 
-// What's tried if there are too many states.
-pub const seed_count = 200
 const steps_per_seed = 5000
+
+// The seeds take about as many steps as the search reached states. A large program's steps are
+// slow, and a fixed number of them could take hours.
+pub fn seed_count(states: Size) -> Int { states.ceil_div(steps_per_seed) }
 
 // The step that first led to a state, from the one at position `from`.
 data Origin { from: Size, thread: Int }
@@ -54,7 +56,10 @@ fn try_every_schedule(program: Program, rule: Rule, max_bytes: Int) -> Verdict {
     standing = state.standing(program)
     if standing is :finished { can_finish = true }
     ready: List<Int> = if standing is :running(threads) { threads } else { [] }
-    for thread in ready {
+
+    // Of two schedules that are as short, the one that switches threads less is easier to follow.
+    previous = reached.value_at(from)?.thread
+    for thread in ready.sorted_by(each => each != previous) {
       origin = Origin { from, thread }
       var next = copy state
       _ = next.step(program, thread) catch _ { return :broken(replay_of(reached, origin)) }
@@ -75,8 +80,8 @@ fn try_every_schedule(program: Program, rule: Rule, max_bytes: Int) -> Verdict {
 // A search that runs out of room has only seen short schedules, so some long ones are tried too.
 pub fn search(program: Program, rule: Rule, max_bytes: Int) -> Verdict {
   verdict = try_every_schedule(program, rule, max_bytes)
-  if verdict is not :undecided(_) { return verdict }
-  for seed in 1..=seed_count {
+  :undecided(states) = verdict else return verdict
+  for seed in 1..=seed_count(states) {
     outcome = runner.run_unwatched(program, rule, Plan { seed, max_steps: steps_per_seed })
     if outcome.ending is :deadlocked | :failed(_) { return :broken(Plan { seed }) }
   }

@@ -10,10 +10,10 @@ fn breaking_schedule(source: Str) -> Text? {
 }
 
 test breaking_schedule {
-  `var x thread t[2] { x = x + 1 } finally assert x == 2`      => "t.0,t.1,t.0,t.1"
+  `var x thread t[2] { x = x + 1 } finally assert x == 2`      => "t.0,t.1:2,t.0"
   `var x thread a { x = 1; x = 0 } thread b { assert x == 0 }` => "a,b"
   `thread a { var x; assert 0 } thread b { var x = 1 / 0 }`    => "b"
-  `semaphore s[2] = 1 thread t[2] { down s[me]; down s[1 - me]; up s[0]; up s[1] }` => "t.0,t.1,t.0,t.1"
+  `semaphore s[2] = 1 thread t[2] { down s[me]; down s[1 - me]; up s[0]; up s[1] }` => "t.0,t.1:2,t.0"
   `thread a {} finally assert 0`                               => ""
   `var x semaphore s = 1 thread t[2] { down s; x = x + 1; up s } finally assert x == 2` => none
 }

@@ -1,0 +1,32 @@
+#!/bin/sh
+# Runs large programs through the built tool, $PROGRAM. It runs in an empty folder.
+set -eu
+
+# Runs the tool, and checks its exit code and a piece of what it prints.
+check() {
+  expected_code=$1
+  expected_text=$2
+  shift 2
+  code=0
+  "$PROGRAM" "$@" > out || code=$?
+  if [ "$code" != "$expected_code" ] || ! grep -qF -- "$expected_text" out; then
+    echo "$*: exited with $code, and ended with: $(tail -n 3 out | cut -c 1-200)"
+    exit 1
+  fi
+}
+
+echo 'var a[1000000] thread t[1000000] { loop { a[me] = a[me] + 1 } }' > largest
+check 3 'Stopped after 3 steps' run largest --steps 3
+
+echo 'semaphore s = 0 thread t[3000] { down s }' > crowd
+check 1 'Deadlock after 3,000 steps' run crowd --quiet
+check 1 'broken under both rules' compare crowd --memory 16
+
+echo 'thread t[5000] { var n; loop { n = n + 1 } }' > endless_crowd
+check 3 'Undecided' compare endless_crowd --memory 16
+
+echo 'var x semaphore s = 1 thread t[8] { loop { down s; x = x + 1; up s } }' > unbounded
+check 3 'Undecided' compare unbounded --memory 16
+
+{ echo 'var x thread t {'; yes 'if x >= 0 { x = x + 1 }' | head -n 100000; echo '}'; } > long
+check 0 'x = 100000' run long --quiet
