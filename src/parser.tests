@@ -25,6 +25,14 @@ test mistake_in {
   `monitor m {} thread a { enter m { enter m {} } }` => "1:41 this is already inside `m`"
   `semaphore s = 1 thread a { wait s }`    => "1:33 use `down` and `up` on a semaphore"
   `monitor m { var x } thread a {} finally assert x` => "none"
+  `var x const N = not x`                  => "1:17 this has to be a constant, so it can't use `x`"
+  `var x const N = 0 or 1 and 0 < x`       => "1:17 this has to be a constant, so it can't use `x`"
+  `const N = 9223372036854775807 + 1`      => "1:11 a number doesn't fit in 64 bits"
+  `semaphore s;`                           => "1:12 expected `=` and the semaphore's count, but found `;`"
+  `monitor m { thread a {} }`              => "1:13 expected `var`, `condition` or `}`, but found `thread`"
+  `thread a { assert 1, 2 }`               => "1:22 expected a message in quotes, but found `2`"
+  `thread a { enter a {} }`                => "1:18 `a` isn't a monitor"
+  `thread a { signal a }`                  => "1:19 `a` isn't a condition"
   `thread a {} finally assert me`          => "1:28 expected a value, but found `me`"
 }
 
