@@ -23,7 +23,7 @@ pub type State {
   pub readonly monitors: List<Monitor>,
 }
 
-pub State is Bytes { is_saved = false }
+pub State is Bytes
 
 // What a step did.
 pub type Event =

@@ -19,7 +19,7 @@ pub type Monitor {
   // Nobody waits for a monitor that's free.
   claim @occupant is not none or (@entry.is_empty() and @urgent.is_empty())
 
-pub Monitor is Bytes { is_saved = false }
+pub Monitor is Bytes
 
 spec fn times_in(queue: [Int], thread: Int) -> Int { queue.count(each => each == thread) }
 

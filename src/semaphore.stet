@@ -9,7 +9,7 @@ pub type Semaphore { pub readonly count: Count, pub readonly queue: List<Int> }
   // Nobody waits while there's something to take.
   claim @count == 0 or @queue.is_empty()
 
-pub Semaphore is Bytes { is_saved = false }
+pub Semaphore is Bytes
 
 pub fn Semaphore.new(count: Count) -> Semaphore {
   claim result.count == count and result.queue.is_empty()
