@@ -18,3 +18,23 @@
 6. The same program, rule and schedule or seed always give the same run.
 7. A program is never called correct if some schedule breaks it, and a schedule that's said to
    break it does.
+
+## Other rules that a user would notice
+- An `up` gives its unit straight to the first waiter, so a later `down` can't take it.
+- Under hoare, a broadcast gives the monitor to each waiter in turn, ahead of the urgent queue.
+- Blocks of different monitors may nest, and a `wait` gives up only its condition's monitor.
+  Entering a monitor from inside its own block is refused.
+- All the reads in one statement happen in the same step.
+- A thread that spins can move, so there's no deadlock while one does. `compare` says so if no
+  schedule finishes.
+- A run ends at its first failure, even if the schedule goes on. A chosen thread that's blocked or
+  finished ends it with exit code 2.
+- A schedule that `compare` prints is as short as any that fails.
+- No name may hide another, even a monitor's. Different threads may use the same local names.
+- Sizes, initial values outside threads, and the count of a `repeat` are constants. Arrays can't be
+  declared inside a thread.
+- Division rounds down, comparisons chain as in `0 <= x < N`, and `and` and `or` stop early.
+  Overflow is an error.
+- An array has at most 1,000,000 items, and nesting is at most 100 deep, so that a slip gets a
+  message and not a crash.
+- If the output can't be written, the command fails, with 141 for a closed pipe.
