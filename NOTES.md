@@ -37,4 +37,4 @@
   Overflow is an error.
 - An array has at most 1,000,000 items, and nesting is at most 100 deep, so that a slip gets a
   message and not a crash.
-- If the output can't be written, the command fails, with 141 for a closed pipe.
+- If the output can't be written, the exit code is 4, or 141 for a closed pipe.
