@@ -38,6 +38,82 @@ pub spec fn Monitor.blocks(self, thread: Int) -> Bool {
   @entry.has(thread) or @urgent.has(thread) or @conditions.any(queue => queue.has(thread))
 }
 
+// Each `is_after` says all that one operation does: who is in every place afterward, and in what
+// order. The machine's steps are claimed in the same terms.
+pub spec fn Monitor.is_after_enter(self, before: Monitor, thread: Int) -> Bool {
+  @lets_in_or_queues(before, thread)
+    and @signaled == before.signaled
+    and @conditions == before.conditions
+}
+
+pub spec fn Monitor.is_after_enter_again(self, before: Monitor, thread: Int) -> Bool {
+  @lets_in_or_queues(before, thread)
+    and before.signaled.find(thread) is some(at)
+    and @signaled == before.signaled.without(at)
+    and @conditions == before.conditions
+}
+
+pub spec fn Monitor.is_after_leave(self, before: Monitor) -> Bool {
+  @passes_to_next(before) and @conditions == before.conditions
+}
+
+pub spec fn Monitor.is_after_wait(self, before: Monitor, condition: Size) -> Bool {
+  before.occupant is some(waiter)
+    and @passes_to_next(before)
+    and @changes_only_condition(before, condition)
+    and @conditions[condition] == before.conditions[condition] + [waiter]
+}
+
+// `woken` are the waiters that a signal or a broadcast takes from the front of a condition's queue.
+pub spec fn Monitor.is_after_waking(
+  self,
+  before: Monitor,
+  condition: Size,
+  woken: [Int],
+  rule: Rule,
+) -> Bool {
+  if woken.is_empty() { return self == before }
+  signaler = before.occupant else return false
+  @changes_only_condition(before, condition)
+    and before.conditions[condition] == woken + @conditions[condition]
+    and @entry == before.entry
+    and match rule {
+      :hoare => @occupant == woken[0]
+        and @urgent == woken[1..] + before.urgent + [signaler]
+        and @signaled == before.signaled
+      :mesa =>
+        @occupant == signaler and @urgent == before.urgent and @signaled == before.signaled + woken
+    }
+}
+
+// A thread gets a monitor that's free, and otherwise goes to the back of the entry queue.
+spec fn Monitor.lets_in_or_queues(self, before: Monitor, thread: Int) -> Bool {
+  @urgent == before.urgent
+    and if before.occupant is none {
+      @occupant == thread and @entry == before.entry
+    } else {
+      @occupant == before.occupant and @entry == before.entry + [thread]
+    }
+}
+
+// The urgent queue is served before the entry queue, and a signaled thread is in line for neither.
+spec fn Monitor.passes_to_next(self, before: Monitor) -> Bool {
+  @occupant == (before.urgent + before.entry).first()
+    and @urgent == after_first(before.urgent)
+    and @entry == (if before.urgent.is_empty() { after_first(before.entry) } else { before.entry })
+    and @signaled == before.signaled
+}
+
+spec fn after_first(queue: [Int]) -> [Int] {
+  if queue.is_empty() { queue } else { queue[1..] }
+}
+
+spec fn Monitor.changes_only_condition(self, before: Monitor, condition: Size) -> Bool {
+  condition < @conditions.size == before.conditions.size and every other, queue in @conditions {
+    other == condition or queue == before.conditions[other]
+  }
+}
+
 pub fn Monitor.blocked_threads(self) -> List<Int> {
   claim every thread: Int { result.has(thread) == @blocks(thread) }
 
@@ -56,13 +132,7 @@ pub fn Monitor.new(condition_count: Size) -> Monitor {
 // Returns whether the thread got in. If it didn't, it has joined the entry queue.
 pub fn Monitor.enter(edit self, thread: Int) -> Bool {
   claim result == (old @occupant is none)
-  claim self
-    == if result {
-      Monitor { ..old self, occupant: thread }
-    } else {
-      Monitor { ..old self, entry: old @entry + [thread] }
-    }
-
+  claim @is_after_enter(old self, thread)
   claim every other: Int {
     @places(other) == (old self).places(other) + Int(other == thread)
   }
@@ -80,7 +150,7 @@ pub fn Monitor.enter(edit self, thread: Int) -> Bool {
 pub fn Monitor.enter_again(edit self, thread: Int) -> Bool {
   require @signaled.has(thread)
   claim result == (old @occupant is none)
-  claim @occupant == (old @occupant else thread)
+  claim @is_after_enter_again(old self, thread)
   claim every other: Int { @places(other) == (old self).places(other) }
 
   at = @signaled.find(thread) else panic("the thread was signaled")
@@ -91,7 +161,7 @@ pub fn Monitor.enter_again(edit self, thread: Int) -> Bool {
 // The occupant leaves, and the next in line, if there is one, becomes the occupant.
 pub fn Monitor.leave(edit self) {
   require @occupant is not none
-  claim @occupant == (old @urgent + old @entry).first()
+  claim @is_after_leave(old self)
   claim every thread: Int {
     @places(thread) == (old self).places(thread) - Int(old @occupant == thread)
   }
@@ -108,9 +178,7 @@ pub fn Monitor.leave(edit self) {
 // The occupant joins a condition's queue, and gives the monitor up as if it had left.
 pub fn Monitor.wait(edit self, condition: Size) {
   require @occupant is not none, condition < @conditions.size
-  claim old @occupant is some(waiter)
-    and @conditions[condition] == (old @conditions)[condition] + [waiter]
-  claim @occupant == (old @urgent + old @entry).first()
+  claim @is_after_wait(old self, condition)
   claim every thread: Int { @places(thread) == (old self).places(thread) }
 
   waiter = @occupant else panic("the monitor is occupied")
@@ -125,13 +193,7 @@ pub fn Monitor.signal(edit self, condition: Size, rule: Rule) -> Int? {
 
   // A signal with no waiter is lost.
   claim if result is none { self == old self }
-  claim if result is some(woken) and old @occupant is some(signaler) {
-    (old @conditions)[condition] == [woken] + @conditions[condition] and match rule {
-      :hoare => @occupant == woken and @urgent == old @urgent + [signaler]
-      :mesa => @occupant == signaler and @signaled == old @signaled + [woken]
-    }
-  }
-
+  claim if result is some(woken) { @is_after_waking(old self, condition, [woken], rule) }
   claim every thread: Int { @places(thread) == (old self).places(thread) }
 
   signaler = @occupant else panic("the monitor is occupied")
@@ -154,13 +216,7 @@ pub fn Monitor.broadcast(edit self, condition: Size, rule: Rule) -> List<Int> {
   require @occupant is not none, condition < @conditions.size
   claim result == (old @conditions)[condition] and @conditions[condition].is_empty()
   claim if result.is_empty() { self == old self }
-  claim if not result.is_empty() and old @occupant is some(signaler) {
-    match rule {
-      :hoare => @occupant == result[0] and @urgent == result[1..] + old @urgent + [signaler]
-      :mesa => @occupant == signaler and @signaled == old @signaled + result
-    }
-  }
-
+  claim @is_after_waking(old self, condition, result, rule)
   claim every thread: Int { @places(thread) == (old self).places(thread) }
 
   signaler = @occupant else panic("the monitor is occupied")
