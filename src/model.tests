@@ -1,265 +1,278 @@
-// Checks the machine and the search against a plain model, on generated programs. The model is
-// written from the spec's words and NOTES.md, and calls none of the code that it checks.
-import ./machine { State }
+// A plain model of the language. It's written from the words of the spec, README.md and NOTES.md,
+// and calls none of the code that it checks.
+import ./model_programs { Name, Op, Team, Value }
 import ./monitor { Rule }
-import ./parser
-import ./runner
-import ./search
 
-type Which = Int where 0 <= it <= 1
+pub type Place =
+  | semaphore(array: Int, index: Int)
+  | entry(Int)
+  | urgent(Int)
+  | condition(monitor: Int, index: Int)
+  | signaled(Int)
 
-// What's generated. `door` opens a monitor's block, or closes one if the thread is in that monitor.
-type Wish =
-  | down(Which)
-  | up(Which)
-  | door(Which)
-  | wait(Which)
-  | signal(Which)
-  | broadcast(Which)
-  | count
-  | check
-
-type Wishes = List<Wish> where it.size <= 5
-
-// One step. Those on conditions name a monitor, and then one of its conditions.
-type Op =
-  | down(Int)
-  | up(Int)
-  | enter(Int)
-  | leave(Int)
-  | wait(Int, Int)
-  | signal(Int, Int)
-  | broadcast(Int, Int)
-  | read
-  | write
-  | check
-
-fn ops_for(wishes: [Wish]) -> List<Op> {
-  var ops = List<Op>(), open = List<Int>()
-  for wish in wishes {
-    if wish is :wait(_) | :signal(_) | :broadcast(_) and open.is_empty() {
-      ops.push(:enter(0))
-      open.push(0)
-    }
-
-    // Using the outer monitor as well as the inner one covers waits that keep a monitor.
-    match wish {
-      :down(s) => ops.push(:down(s))
-      :up(s) => ops.push(:up(s))
-      :door(m) if open.has(m) => ops.push(:leave(open.remove(open.size - 1)))
-      :door(m) => {
-        ops.push(:enter(m))
-        open.push(m)
-      }
-      :wait(c) => ops.push(:wait(open[c % open.size], c))
-      :signal(c) => ops.push(:signal(open[c % open.size], c))
-      :broadcast(c) => ops.push(:broadcast(open[c % open.size], c))
-      :count => ops.extend([Op.read, :write])
-      :check => ops.push(:check)
-    }
-  }
-
-  for m in open.reversed() { ops.push(:leave(m)) }
-  ops
+pub data Thread {
+  team: Int,
+  me: Int,
+  at: Int = 0,  // The next line. A thread that's set aside has passed the line that put it there.
+  locals: [Int; 4] = [0; 4],
+  turns: List<Int>,               // For each line that's a `repeat`, the turn that it's in.
+  unwritten: (Int, Int)? = none,  // A shared cell, and the value that's on its way there.
 }
 
-fn source_of(code: [List<Op>]) -> Text {
-  var source = `var x semaphore s0 = 0 semaphore s1 = 1 finally assert x != 3 `
-    + `monitor m0 { condition c0[2] } monitor m1 { condition c1[2] }`
-  for thread, ops in code {
-    source.add("\nthread t{thread} \{")
-    for op in ops {
-      source.add(match op {
-        :down(s) => " down s{s}"
-        :up(s) => " up s{s}"
-        :enter(m) => " enter m{m} \{"
-        :leave(_) => " }"
-        :wait(m, c) => " wait c{m}[{c}]"
-        :signal(m, c) => " signal c{m}[{c}]"
-        :broadcast(m, c) => " broadcast c{m}[{c}]"
-        :read => " x = x + 1"
-        :write => ""
-        :check => " assert x != 2"
-      })
-    }
-
-    source.add(" }")
-  }
-
-  source
-}
-
-type Place = semaphore(Int) | entry(Int) | urgent(Int) | condition(Int, Int) | signaled(Int)
-
-// It stores no counts and no occupants, but works them out from what the threads have done.
-data Model {
-  code: List<List<Op>>,
-  done: List<Int>,  // How many ops each thread has begun.
+// Two of these are equal exactly if they're the same state of the program.
+pub data Situation {
+  threads: List<Thread>,
+  cells: [Int; 5] = [0; 5],                    // x, a[0], a[1], and the monitors' variables.
+  balances: [[Int; 2]; 2] = [[0, 0], [1, 1]],  // The first count, plus the ups, less the downs.
   aside: List<(Int, Place)> = [],
-  registers: List<Int>,
-  x: Int = 0,
   has_failed: Bool = false,
 }
 
-fn model_of(code: [List<Op>]) -> Model {
-  Model { code, done: List.filled(code.size, 0), registers: List.filled(code.size, 0) }
+// It stores no counts, occupants or jumps, but works them out from where the threads are.
+pub data Model { teams: Frozen<List<Team>>, rule: Rule, now: Situation }
+
+data Failed {}
+
+pub fn model_of(teams: [Team], rule: Rule) -> Model {
+  var threads = List<Thread>()
+  for number, team in teams {
+    for me in 0..team.size {
+      threads.push(Thread { team: number, me, turns: List.filled(team.ops.size, 0) })
+    }
+  }
+
+  Model { teams: Frozen.of(copy teams), rule, now: Situation { threads } }
 }
 
-fn Model.all_threads(self) -> List<Int> { List.filled_by(@code.size, thread => thread) }
-fn Model.place_of(self, thread: Int) -> Place? { (try @aside.first_where(it => it.0 == thread)).1 }
+fn Model.all_threads(self) -> List<Int> { List.filled_by(@now.threads.size, thread => thread) }
+pub fn Model.ops(self, thread: Int) -> [Op] { @teams[@now.threads[thread].team].ops }
 
-fn Model.queue(self, place: Place) -> List<Int> {
-  @aside.filter(it => it.1 == place).map(it => it.0)
+fn Model.place_of(self, thread: Int) -> Place? {
+  (try @now.aside.first_where(it => it.0 == thread)).1
 }
 
-fn Model.times(self, thread: Int, op: Op) -> Int {
-  @code[thread][..@done[thread]].count(it => it == op)
+pub fn Model.queue(self, place: Place) -> List<Int> {
+  @now.aside.filter(it => it.1 == place).map(it => it.0)
 }
 
-fn Model.release(edit self, thread: Int?) { @aside.retain(it => it.0 != thread) }
+fn Model.set_aside(edit self, thread: Int, place: Place) { @now.aside.push((thread, place)) }
+fn Model.release(edit self, thread: Int?) { @now.aside.retain(it => it.0 != thread) }
 
-// Semaphore s starts at s.
-fn Model.balance(self, s: Int) -> Int {
-  s + @all_threads().sum(thread => @times(thread, :up(s)) - @times(thread, :down(s)))
-}
-
-fn Model.active_in(self, m: Int) -> List<Int> {
+pub fn Model.active_in(self, m: Int) -> List<Int> {
   @all_threads().filter(thread => {
+    above = @ops(thread)[..@now.threads[thread].at]
     is_aside =
       @place_of(thread) is some(:entry(n) | :urgent(n) | :signaled(n) | :condition(n, _)) and n == m
-    @times(thread, :enter(m)) > @times(thread, :leave(m)) and not is_aside
+    above.count(op => op == :enter(m)) > above.count(op => op == :leave(m)) and not is_aside
   })
 }
 
-fn Model.ready(self) -> List<Int> {
+pub fn Model.ready(self) -> List<Int> {
   @all_threads().filter(thread => {
     if @place_of(thread) is some(place) {
       place is :signaled(_)
     } else {
-      @done[thread] < @code[thread].size
+      @now.threads[thread].at < @ops(thread).size
     }
   })
 }
 
-fn Model.is_deadlocked(self) -> Bool { @ready().is_empty() and not @aside.is_empty() }
+pub fn Model.is_deadlocked(self) -> Bool { @ready().is_empty() and not @now.aside.is_empty() }
 
-fn Model.is_broken(self) -> Bool {
-  @has_failed or @is_deadlocked() or (@ready().is_empty() and @x == 3)
+pub fn Model.is_broken(self) -> Bool {
+  @now.has_failed or @is_deadlocked() or (@ready().is_empty() and @now.cells[0] == 3)
 }
 
-fn Model.wake(edit self, signaler: Int, m: Int, woken: [Int], rule: Rule) {
+fn Model.index(self, thread: Int, value: Value) -> Int {
+  index = @value(thread, value)
+  if index != 0 and index != 1 { fail Failed {} }
+  index
+}
+
+fn Model.cell(self, thread: Int, name: Name) -> Int {
+  match name {
+    :x => 0
+    :a(index) => 1 + @index(thread, index)
+    :guarded(monitor) => 3 + monitor
+    :local(_) => panic("a local isn't in a shared cell")
+  }
+}
+
+// No value here is negative.
+fn Model.value(self, thread: Int, value: Value) -> Int {
+  match value {
+    :number(number) => number
+    :me => @now.threads[thread].me
+    :of(:local(local)) => @now.threads[thread].locals[local]
+    :of(name) => @now.cells[@cell(thread, name)]
+    :plus(left, right) => @value(thread, left) + @value(thread, right)
+    :modulo(left, right) => @value(thread, left) % right
+    :equal(left, right) => Int(@value(thread, left) == @value(thread, right))
+    :less(left, right) => Int(@value(thread, left) < @value(thread, right))
+    :both(left, right) => Int(@value(thread, left) != 0 and @value(thread, right) != 0)
+    :opposite(inner) => Int(@value(thread, inner) == 0)
+  }
+}
+
+fn reads_shared(value: Value) -> Bool {
+  match value {
+    :number(_) | :me => false
+    :of(name) => name is :x | :a(_)
+    :modulo(inner, _) | :opposite(inner) => reads_shared(inner)
+    :plus(left, right) | :equal(left, right) | :less(left, right) | :both(left, right) =>
+      reads_shared(left) or reads_shared(right)
+  }
+}
+
+fn takes_two_steps(name: Name, value: Value) -> Bool {
+  match name {
+    :x => reads_shared(value)
+    :a(index) => reads_shared(value) or reads_shared(index)
+    :guarded(_) | :local(_) => false
+  }
+}
+
+fn Model.assign(edit self, thread: Int, name: Name, value: Value) {
+  if @now.threads[thread].unwritten.take() is some((cell, number)) {
+    @now.cells[cell] = number
+  } else if name is :local(local) {
+    @now.threads[thread].locals[local] = @value(thread, value)
+  } else if takes_two_steps(name, value) {
+    @now.threads[thread].unwritten = (@cell(thread, name), @value(thread, value))
+    @now.threads[thread].at -= 1
+  } else {
+    @now.cells[@cell(thread, name)] = @value(thread, value)
+  }
+}
+
+fn Model.wake(edit self, signaler: Int, m: Int, woken: [Int]) {
   if woken.is_empty() { return }
   for thread in woken { @release(thread) }
-  match rule {
-    :mesa => for thread in woken { @aside.push((thread, :signaled(m))) }
+  match @rule {
+    :mesa => for thread in woken { @set_aside(thread, :signaled(m)) }
     :hoare => {
-      for thread in woken[1..].reversed() { @aside.insert(0, (thread, :urgent(m))) }
-      @aside.push((signaler, :urgent(m)))
+      for thread in woken[1..].reversed() { @now.aside.insert(0, (thread, :urgent(m))) }
+      @set_aside(signaler, :urgent(m))
     }
   }
 }
 
-fn Model.step(edit self, thread: Int, rule: Rule) {
+fn opens(op: Op) -> Bool {
+  op is :begin_if(_) | :begin_else | :begin_while(_) | :begin_loop | :begin_repeat(_)
+}
+
+fn closes(op: Op) -> Bool { op is :begin_else | :end }
+
+// The line that closes the block which this one opens.
+fn closer(ops: [Op], line: Int) -> Int {
+  var at = line + 1
+  while not closes(ops[at]) {
+    while opens(ops[at]) { at = closer(ops, at) }
+    at += 1
+  }
+
+  at
+}
+
+fn Model.skip_block(edit self, thread: Int, line: Int) {
+  @now.threads[thread].at = closer(@ops(thread), line) + 1
+}
+
+// Passing the end of a block isn't a step.
+fn Model.pass_braces(edit self, thread: Int) {
+  while @ops(thread).get(@now.threads[thread].at) is some(op) and closes(op) {
+    ops = @ops(thread)
+    at = @now.threads[thread].at
+    var top = at - 1
+    while not (opens(ops[top]) and closer(ops, top) == at) { top -= 1 }
+    @now.threads[thread].at = match ops[top] {
+      :begin_if(_) if op is :begin_else => closer(ops, at) + 1
+      :begin_if(_) | :begin_else => at + 1
+      else => top
+    }
+  }
+}
+
+fn Model.run_line(edit self, thread: Int) {
+  line = @now.threads[thread].at
+  op = copy @ops(thread)[line]
+  @now.threads[thread].at += 1
+  match op {
+    :declare(local, value) => @assign(thread, :local(local), value)
+    :set(name, value) => @assign(thread, name, value)
+    :check(value) => if @value(thread, value) == 0 { fail Failed {} }
+    :down(array, value) => {
+      index = @index(thread, value)
+      @now.balances[array][index] -= 1
+      if @now.balances[array][index] < 0 { @set_aside(thread, :semaphore(array, index)) }
+    }
+    :up(array, value) => {
+      index = @index(thread, value)
+      @now.balances[array][index] += 1
+      @release(@queue(:semaphore(array, index)).first())
+    }
+    :enter(m) => @set_aside(thread, :entry(m))
+    :wait(m, c) => @set_aside(thread, :condition(m, @index(thread, c)))
+    :signal(m, c) => @wake(thread, m, @queue(:condition(m, @index(thread, c))).first_items(1))
+    :broadcast(m, c) => @wake(thread, m, @queue(:condition(m, @index(thread, c))))
+    :begin_if(test) | :begin_while(test) => if @value(thread, test) == 0 {
+      @skip_block(thread, line)
+    }
+    :begin_repeat(times) => {
+      turn = (@now.threads[thread].turns[line] + 1) % (times + 1)
+      @now.threads[thread].turns[line] = turn
+      if turn == 0 { @skip_block(thread, line) }
+    }
+    :leave(_) | :begin_loop => {}
+    :begin_else | :end => panic("braces have been passed")
+  }
+}
+
+pub fn Model.step(edit self, thread: Int) {
   if @place_of(thread) is some(:signaled(m)) {
     @release(thread)
-    @aside.push((thread, :entry(m)))
+    @set_aside(thread, :entry(m))
   } else {
-    op = @code[thread][@done[thread]]
-    @done[thread] += 1
-    match op {
-      :down(s) => if @balance(s) < 0 { @aside.push((thread, :semaphore(s))) }
-      :up(s) => @release(@queue(:semaphore(s)).first())
-      :enter(m) => @aside.push((thread, :entry(m)))
-      :leave(_) => {}
-      :wait(m, c) => @aside.push((thread, :condition(m, c)))
-      :signal(m, c) => @wake(thread, m, @queue(:condition(m, c)).first_items(1), rule)
-      :broadcast(m, c) => @wake(thread, m, @queue(:condition(m, c)), rule)
-      :read => @registers[thread] = @x
-      :write => @x = @registers[thread] + 1
-      :check => @has_failed = @x == 2
-    }
+    @run_line(thread) catch _ { @now.has_failed = true }
   }
 
   for m in 0..2 {
     if @active_in(m).is_empty() { @release((@queue(:urgent(m)) + @queue(:entry(m))).first()) }
   }
-}
 
-fn expect_same(state: State, model: Model) {
-  expect state.shared == [model.x]
-  for s, semaphore in state.semaphores {
-    expect semaphore.count == max(model.balance(s), 0)
-    expect semaphore.queue == model.queue(:semaphore(s))
+  for other in @all_threads() {
+    if @place_of(other) is none { @pass_braces(other) }
   }
 
-  for m, monitor in state.monitors {
-    expect model.active_in(m).size <= 1
-    expect monitor.occupant == model.active_in(m).first()
-    expect monitor.entry == model.queue(:entry(m)) and monitor.urgent == model.queue(:urgent(m))
-    expect monitor.signaled == model.queue(:signaled(m))
-    for c, queue in monitor.conditions { expect queue == model.queue(:condition(m, c)) }
-  }
+  // Only the order within each place matters.
+  @now.aside.sort_by(it => "{it.1}")
 }
 
-fn follow(code: [List<Op>], rule: Rule, seed: Int) {
-  program = parser.parse(source_of(code))
-  var model = model_of(code)
-  outcome = runner.run(program, rule, runner.Plan { seed }, (step, state) => {
-    model.step(step.thread, rule)
-    expect not model.has_failed
-    expect_same(state, model)
-    standing = state.standing(program)
-    expect (standing is :deadlocked) == model.is_deadlocked()
-    expect model.ready() == if standing is :running(ready) { ready } else { [] }
-  })
+pub type Finding =
+  | breaks(fewest_steps: Int)
+  | safe(states: Int, can_finish: Bool)
+  | too_large(safe_steps: Int)
 
-  if outcome.ending is :failed(failure) and failure.thread is some(thread) {
-    model.step(thread, rule)
-  }
-
-  expect (outcome.ending is not :finished) == model.is_broken()
-}
-
-test "every step agrees with the model" (threads: [Wishes; 4], rule: Rule, seed: Int) {
-  follow(threads.map(wishes => ops_for(wishes)), rule, seed)
-}
-
-// Generated programs seldom have several waiters on one condition.
-test "a crowded condition agrees with the model" (rule: Rule, seed: Int) {
-  waiter = ops_for([:wait(0), :signal(0), :count])
-  waker = ops_for([:broadcast(0), :door(0), :signal(0), :door(0), :broadcast(0)])
-  follow([waiter, waiter, waiter, waker, waker], rule, seed)
-}
-
-fn fewest_steps_to_break(code: [List<Op>], rule: Rule) -> Int? {
-  var models: List<Model> = [model_of(code)], steps = 0
-  while not models.is_empty() {
-    if models.any(model => model.is_broken()) { return steps }
-    var later = Set<Model>()
-    for model in models {
+// Takes every step from every state, a round at a time, until it has seen `max_states`.
+pub fn Model.explore(self, max_states: Int) -> Finding {
+  var round: List<Model> = [self], seen = Set.of([@now]), steps = 0, can_finish = false
+  while not round.is_empty() {
+    if round.any(model => model.is_broken()) { return :breaks(steps) }
+    if seen.size > max_states { return :too_large(steps) }
+    var later = List<Model>()
+    for model in round {
+      if model.ready().is_empty() { can_finish = true }
       for thread in model.ready() {
         var next = copy model
-        next.step(thread, rule)
-        later.add(next)
+        next.step(thread)
+        if not seen.has(next.now) { later.push(next) }
+        seen.add(next.now)
       }
     }
 
-    models = later.keys()
+    round = later
     steps += 1
   }
 
-  none
-}
-
-test "the search breaks what the model can, in as few steps" (threads: [Wishes; 3], rule: Rule) {
-  code = threads.map(wishes => ops_for(wishes))
-  program = parser.parse(source_of(code))
-  verdict = search.search(program, rule, 100_000_000)
-  if fewest_steps_to_break(code, rule) is some(steps) {
-    :broken(plan) = verdict else panic("the search missed a failure")
-    outcome = runner.run_unwatched(program, rule, plan)
-    expect outcome.ending is :deadlocked | :failed(_) and outcome.steps == steps
-  } else {
-    expect verdict is :safe(_, true)
-  }
+  :safe(seen.size, can_finish)
 }

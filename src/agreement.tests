@@ -1,0 +1,165 @@
+// Checks the machine and the search against the model.
+import ./machine { State }
+import ./model { Finding, Model, model_of }
+import ./model_programs { Op, Team, Value, source_of }
+import ./monitor { Rule }
+import ./parser
+import ./runner { Plan }
+import ./search
+
+// The machine keeps `me`, and then each variable and count of turns in the order of their lines.
+fn locals_in(model: Model, number: Int) -> List<Int> {
+  thread = model.now.threads[number]
+  var locals: List<Int> = [thread.me]
+  for line, op in model.ops(number) {
+    if op is :declare(local, _) { locals.push(thread.locals[local]) }
+    if op is :begin_repeat(_) { locals.push(thread.turns[line]) }
+  }
+
+  locals
+}
+
+fn expect_same(state: State, model: Model) {
+  expect state.shared == model.now.cells[..]
+  for number, thread in state.threads { expect thread.locals == locals_in(model, number) }
+  for slot, semaphore in state.semaphores {
+    expect semaphore.count == max(model.now.balances[slot / 2][slot % 2], 0)
+    expect semaphore.queue == model.queue(:semaphore(slot / 2, slot % 2))
+  }
+
+  for m, monitor in state.monitors {
+    expect model.active_in(m).size <= 1
+    expect monitor.occupant == model.active_in(m).first()
+    expect monitor.entry == model.queue(:entry(m)) and monitor.urgent == model.queue(:urgent(m))
+    expect monitor.signaled == model.queue(:signaled(m))
+    for c, queue in monitor.conditions { expect queue == model.queue(:condition(m, c)) }
+  }
+}
+
+// Compares every step of one seeded run.
+pub fn follow(teams: [Team], rule: Rule, seed: Int) {
+  program = parser.parse(source_of(teams))
+  var model = model_of(teams, rule)
+  outcome = runner.run(program, rule, Plan { seed, max_steps: 200 }, (step, state) => {
+    model.step(step.thread)
+    expect not model.now.has_failed
+    expect_same(state, model)
+    standing = state.standing(program)
+    expect (standing is :deadlocked) == model.is_deadlocked()
+    expect model.ready() == if standing is :running(ready) { ready } else { [] }
+  })
+
+  if outcome.ending is :failed(failure) and failure.thread is some(thread) { model.step(thread) }
+  expect (outcome.ending is not (:finished | :out_of_steps)) == model.is_broken()
+}
+
+// The search has to break what the model can, in as few steps. If neither can, it has to have
+// reached as many states, so a step that it skips shows even in a program with no bug.
+pub fn compare_searches(teams: [Team], rule: Rule, max_states: Int) -> Finding {
+  program = parser.parse(source_of(teams))
+  finding = model_of(teams, rule).explore(max_states)
+
+  // No state takes under 100 bytes, and a program that's too large may have endless states.
+  max_bytes = if finding is :too_large(_) { 100 * max_states } else { 100_000_000 }
+  verdict = search.search(program, rule, max_bytes)
+  var steps: Int? = none
+  if verdict is :broken(plan) {
+    outcome = runner.run_unwatched(program, rule, plan)
+    expect outcome.ending is :deadlocked | :failed(_)
+    steps = outcome.steps
+  }
+
+  match finding {
+    :breaks(fewest_steps) => expect steps == fewest_steps
+    :safe(states, can_finish) => expect verdict == :safe(states, can_finish)
+    :too_large(safe_steps) => expect verdict is :undecided(_) or (steps else 0) > safe_steps
+  }
+
+  finding
+}
+
+type Which = Int where 0 <= it <= 1
+
+// Straight lines, which fill the queues soonest. `door` opens a monitor's block, or closes one if
+// the thread is in that monitor.
+type Wish =
+  | down(Which)
+  | up(Which)
+  | door(Which)
+  | wait(Which)
+  | signal(Which)
+  | broadcast(Which)
+  | count
+  | check
+
+type Wishes = List<Wish> where it.size <= 5
+
+fn thread_for(wishes: [Wish]) -> Team {
+  var ops = List<Op>(), open = List<Int>()
+  for wish in wishes {
+    if wish is :wait(_) | :signal(_) | :broadcast(_) and open.is_empty() {
+      ops.push(:enter(0))
+      open.push(0)
+    }
+
+    // Using the outer monitor as well as the inner one covers waits that keep a monitor.
+    match wish {
+      :down(s) => ops.push(:down(s, :number(0)))
+      :up(s) => ops.push(:up(s, :number(0)))
+      :door(m) if open.has(m) => ops.push(:leave(open.remove(open.size - 1)))
+      :door(m) => {
+        ops.push(:enter(m))
+        open.push(m)
+      }
+      :wait(c) => ops.push(:wait(open[c % open.size], :number(c)))
+      :signal(c) => ops.push(:signal(open[c % open.size], :number(c)))
+      :broadcast(c) => ops.push(:broadcast(open[c % open.size], :number(c)))
+      :count => ops.push(:set(:x, :plus(:of(:x), :number(1))))
+      :check => ops.push(:check(:opposite(:equal(:of(:x), :number(2)))))
+    }
+  }
+
+  for m in open.reversed() { ops.push(:leave(m)) }
+  Team { ops }
+}
+
+test "every step agrees with the model" (threads: [Wishes; 4], rule: Rule, seed: Int) {
+  follow(threads.map(wishes => thread_for(wishes)), rule, seed)
+}
+
+// Generated programs seldom have several waiters on one condition.
+test "a crowded condition agrees with the model" (rule: Rule, seed: Int) {
+  waiter = thread_for([:wait(0), :signal(0), :count])
+  waker = thread_for([:broadcast(0), :door(0), :signal(0), :door(0), :broadcast(0)])
+  follow([waiter, waiter, waiter, waker, waker], rule, seed)
+}
+
+test "the search breaks what the model can, in as few steps" (threads: [Wishes; 3], rule: Rule) {
+  finding = compare_searches(threads.map(wishes => thread_for(wishes)), rule, 1_000_000)
+  expect finding is :breaks(_) | :safe(_, true)
+}
+
+test "the model takes each kind of block as the machine does" (rule: Rule, seed: Int) {
+  mine = Value.of(:local(0))
+  ops: List<Op> = [
+    :declare(0, :me),
+    :begin_repeat(2),
+    :begin_if(mine),
+    :begin_while(mine),
+    :set(:local(0), :number(0)),
+    :end,
+    :begin_else,
+    :begin_if(:me),
+    :end,
+    :set(:a(:me), :plus(:of(:a(:number(0))), :number(1))),
+    :end,
+    :end,
+    :begin_if(:me),
+    :begin_loop,
+    :end,
+    :end,
+  ]
+
+  follow([Team { ops, size: 2 }], rule, seed)
+  expect compare_searches([Team { ops, size: 2 }], rule, 1000) is :safe(_, false)
+}
