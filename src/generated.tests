@@ -1,0 +1,195 @@
+// Programs that use the whole language meet the model here: random ones, and bounded buffers.
+import random
+import ./agreement { compare_searches, follow }
+import ./model_programs { Name, Op, Team, Value }
+import ./monitor { Rule }
+
+// Writes one thread. Variables stay below 3, so most programs have few states and many have no bug.
+type Author {
+  rng: random.Rng,
+  ops: List<Op> = [],
+  locals: List<Int> = [],  // Those that are in scope.
+  local_count: Int = 0,
+  inside: List<Int> = [],
+}
+
+fn Author.name(edit self) -> Name {
+  choice = @rng.below(6)
+  if choice < 2 and @rng.choice(@locals) is some(local) { return :local(local) }
+  if choice < 4 and @rng.choice(@inside) is some(monitor) { return :guarded(monitor) }
+  if choice % 2 == 0 { :x } else { :a(@index()) }
+}
+
+fn Author.index(edit self) -> Value {
+  match @rng.below(8) {
+    0..=3 => :number(0)
+    4 => :me
+    5 | 6 => :modulo(:of(@name()), 2)
+    else => :of(@name())  // This one may be out of range.
+  }
+}
+
+fn Author.value(edit self) -> Value {
+  match @rng.below(5) {
+    0 => :number(@rng.below(3))
+    1 => :me
+    2 => :of(@name())
+    else => :modulo(:plus(:of(@name()), :number(1)), 3)
+  }
+}
+
+fn Author.question(edit self) -> Value {
+  match @rng.below(6) {
+    0 | 1 => :equal(:of(@name()), @value())
+    2 | 3 => :less(:of(@name()), :number(2))
+    4 => :opposite(@question())
+    else => :both(@question(), @question())
+  }
+}
+
+fn Author.declare(edit self) {
+  if @local_count == 4 { return }
+  value = @value()
+  @ops.push(:declare(@local_count, value))
+  @locals.push(@local_count)
+  @local_count += 1
+}
+
+fn Author.block(edit self, take opener: Op, depth: Int) {
+  @ops.push(opener)
+  outer_locals = @locals.size
+  for _ in 0..@rng.below(3) + Int(depth > 0) { @statement(depth) }
+  @locals.truncate(outer_locals)
+}
+
+fn Author.simple_statement(edit self) {
+  monitor = @rng.choice(@inside)
+  op: Op = match (@rng.below(12), monitor) {
+    (0, _) => return @declare()
+    (1, _) => :check(:opposite(:both(@question(), @question())))
+    (2, _) => :up(@rng.below(2), @index())
+    (3, _) => :down(@rng.below(2), @index())
+    (4 | 5, some(m)) => :wait(m, @index())
+    (6 | 7, some(m)) => :signal(m, @index())
+    (8, some(m)) => :broadcast(m, @index())
+    else => :set(@name(), @value())
+  }
+
+  @ops.push(op)
+}
+
+fn Author.statement(edit self, depth: Int) {
+  if depth == 0 { return @simple_statement() }
+  choice = @rng.below(12)
+  if choice < 3 and @inside.size < 2 {
+    monitor = if @inside.is_empty() { Int(choice == 0) } else { 1 - @inside[0] }
+    @inside.push(monitor)
+    @block(:enter(monitor), depth - 1)
+    _ = @inside.pop()
+    return @ops.push(:leave(monitor))
+  }
+
+  opener: Op = match choice {
+    3 | 4 => :begin_if(@question())
+    5 | 6 => :begin_while(@question())
+    7 => :begin_repeat(@rng.below(3))
+    8 => :begin_loop
+    else => return @simple_statement()
+  }
+
+  @block(opener, depth - 1)
+  if choice == 4 { @block(:begin_else, depth - 1) }
+  @ops.push(:end)
+}
+
+fn random_teams(seed: Int, thread_count: Int) -> List<Team> {
+  var rng = random.new(seed), teams = List<Team>()
+  while teams.sum(team => team.size) < thread_count {
+    var author = Author { rng: random.new(rng.below(1 << 62)) }
+    for _ in 0..rng.below(3) { author.declare() }
+    for _ in 0..=rng.below(2) { author.statement(depth: 2 + rng.below(2)) }
+    size = min(1 + rng.below(2), thread_count - teams.sum(team => team.size))
+    teams.push(Team { ops: author.ops, size })
+  }
+
+  teams
+}
+
+test "every step of a random program agrees with the model" (program: Int, rule: Rule, seed: Int) {
+  follow(random_teams(program, 4), rule, seed)
+}
+
+test "the search agrees with the model on a random program" (program: Int, rule: Rule) {
+  _ = compare_searches(random_teams(program, 2), rule, 1000)
+}
+
+// The generator could drift until all that it writes fails at once, and the search met no loop.
+test "random programs end in every way" {
+  findings = List.filled_by(200, seed => compare_searches(random_teams(seed, 2), :mesa, 1000))
+  expect findings.count(it => it is :breaks(steps) and steps > 5) >= 5
+  expect findings.count(it => it is :safe(states, true) and states > 50) >= 5
+  expect findings.count(it => it is :safe(states, false) and states > 50) >= 5
+}
+
+// The ways that a student might write a buffer with room for one item.
+data Buffer { tests_again: Bool, broadcasts: Bool, has_one_condition: Bool, is_endless: Bool }
+
+const not_full = 0
+const not_empty = 1
+
+// The locals are as a student's would be: an item, and the condition to wake.
+fn Buffer.visits(self, is_producer: Bool, times: Int) -> List<Op> {
+  count = Value.of(:guarded(0))
+  has_to_wait = Value.equal(count, :number(Int(is_producer)))
+  (mine, theirs) = if @has_one_condition {
+    (0, 0)
+  } else if is_producer {
+    (not_full, not_empty)
+  } else {
+    (not_empty, not_full)
+  }
+
+  wakes = Value.of(:local(1))
+  [
+    :declare(0, :number(Int(is_producer))),
+    :declare(1, :number(theirs)),
+    if @is_endless { :begin_loop } else { :begin_repeat(times) },
+    :enter(0),
+    if @tests_again { :begin_while(has_to_wait) } else { :begin_if(has_to_wait) },
+    :wait(0, :number(mine)),
+    :end,
+    :check(:opposite(has_to_wait)),
+    :set(:guarded(0), :of(:local(0))),
+    if @broadcasts { :broadcast(0, wakes) } else { :signal(0, wakes) },
+    :leave(0),
+    :end,
+  ]
+}
+
+fn Buffer.teams(self) -> List<Team> {
+  [Team { ops: @visits(true, 2) }, Team { ops: @visits(false, 1), size: 2 }]
+}
+
+test "every step of a bounded buffer agrees with the model" (
+  buffer: Buffer,
+  rule: Rule,
+  seed: Int,
+) {
+  follow(buffer.teams(), rule, seed)
+}
+
+test "the search agrees with the model, and with the textbooks, on every bounded buffer" {
+  buffer = Buffer {
+    tests_again: each(true, false),
+    broadcasts: each(true, false),
+    has_one_condition: each(true, false),
+    is_endless: each(true, false),
+  }
+
+  rule = each(Rule.all)
+  is_safe = compare_searches(buffer.teams(), rule, 1_000_000) is :safe(_, _)
+
+  // With one condition a signal may wake the wrong side, and the textbooks promise nothing.
+  if buffer.has_one_condition and not buffer.broadcasts { return }
+  expect is_safe == (buffer.tests_again or (rule == :hoare and not buffer.broadcasts))
+}
