@@ -22,13 +22,16 @@ type Meaning =
   | condition(monitor: Size, Slots)
   | thread
 
+// A body that's still being read, so some of its jumps have yet to land.
+type Draft { code: List<Statement> = [], local_count: Size = 1 }
+
 type Parser {
   tokens: Tokens,
   names: Map<Text, Meaning> = Map(),  // In the order that they were declared.
   owners: Map<Text, Size> = Map(),    // The monitor that each guarded name belongs to.
   inside: List<Size> = [],            // The monitors whose names may be used here.
   program: Program = Program {},
-  body: Body? = none,  // The thread that's being read.
+  body: Draft? = none,  // The thread that's being read.
 }
 
 fn is_name(token: Token) -> Bool { token.kind == :word and not keywords.words().has(token.text) }
@@ -136,9 +139,10 @@ fn Parser.declare_thread(edit self) {
     @program.threads.push(Thread { name, body: @program.bodies.size, me })
   }
 
-  @body = Body {}
+  @body = Draft {}
   @block()
-  @program.bodies.push(@body.take() else panic("the body was just read"))
+  Draft { code, local_count } = @body.take() else panic("the body was just read")
+  @program.bodies.push(Body { code, local_count })
 }
 
 fn Parser.declare_final_assertion(edit self, start: Size) {

@@ -5,7 +5,7 @@ fn local_variable(name: Str, slot: Size) -> Variable {
   Variable { storage: :local, reference: Reference { slots: Slots { name, first: slot } } }
 }
 
-fn Parser.current_body(self) -> edit Body { @body else panic("a statement is inside a thread") }
+fn Parser.current_body(self) -> edit Draft { @body else panic("a statement is inside a thread") }
 
 // The position that the next statement will have.
 fn Parser.here(self) -> Size { @current_body().code.size }
