@@ -1,8 +1,10 @@
 // The state of a running program, and what one step of one thread does to it.
+part machine_steps
+
 import bytes { Bytes }
-import ./expression { Expr, Fault, Memory, Slots, Variable }
+import ./expression { Expr, Fault, Memory, Reference, Slots, Variable }
 import ./monitor { Monitor, Rule }
-import ./program { Assertion, Program, Source, Statement }
+import ./program { Action, Assertion, Program, Source, Statement }
 import ./semaphore { Semaphore }
 
 pub data Write { slot: Size, value: Int }
@@ -242,6 +244,14 @@ fn blaming<T>(source: Source, thread: Int?, work: fn() -> T fails Assertion | Fa
 
 // Moves a thread that's ready.
 pub fn State.step(edit self, program: Program, thread: Int) -> Event {
+  claim if fails { self == old self }
+  claim @rule == old @rule
+  claim if succeeds {
+    (old self).action_of(program, thread) is some(action)
+      and @semaphores_follow(old self, thread, action)
+      and @monitors_follow(old self, thread, action)
+  }
+
   statement = program.body_of(thread).code[@threads[thread].at]
   if statement.action is :wait(monitor, _) and @monitors[monitor].signaled.has(thread) {
     got_in = @monitors[monitor].enter_again(thread)

@@ -20,11 +20,22 @@ pub fn Semaphore.new(count: Count) -> Semaphore {
 // The count as some textbooks give it, which is negative while threads wait.
 pub spec fn Semaphore.balance(self) -> Int { @count - @queue.size }
 
+// A thread takes a unit if there is one, and otherwise goes to the back of the queue.
+pub spec fn Semaphore.is_after_down(self, before: Semaphore, thread: Int) -> Bool {
+  @balance() == before.balance() - 1
+    and @queue == if before.count > 0 { before.queue } else { before.queue + [thread] }
+}
+
+// The new unit goes to the first waiter if there is one, and is otherwise kept.
+pub spec fn Semaphore.is_after_up(self, before: Semaphore) -> Bool {
+  @balance() == before.balance() + 1
+    and @queue == if before.queue.is_empty() { before.queue } else { before.queue[1..] }
+}
+
 // Returns whether the thread got through. If it didn't, it has joined the queue.
 pub fn Semaphore.down(edit self, thread: Int) -> Bool {
-  claim @balance() == (old self).balance() - 1
+  claim @is_after_down(old self, thread)
   claim result == (old @count > 0)
-  claim @queue == if result { old @queue } else { old @queue + [thread] }
 
   if @count == 0 {
     @queue.push(thread)
@@ -40,10 +51,7 @@ pub fn Semaphore.down(edit self, thread: Int) -> Bool {
 pub fn Semaphore.up(edit self) -> Int? {
   claim fails == (old @count == Int.max_value())
   claim if fails { self == old self }
-  claim if succeeds { @balance() == (old self).balance() + 1 }
-  claim if succeeds {
-    old @queue == if result is some(woken) { [woken] + @queue } else { [] }
-  }
+  claim if succeeds { @is_after_up(old self) and result == (old @queue).first() }
 
   if not @queue.is_empty() { return @queue.remove(0) }
   @count = @count.checked_add(1) else fail CountOverflow {}
