@@ -1,10 +1,10 @@
 // The state of a running program, and what one step of one thread does to it.
-part machine_steps
+part machine_soundness, machine_steps, proofs/soundness
 
 import bytes { Bytes }
 import ./expression { Expr, Fault, Memory, Reference, Slots, Variable }
 import ./monitor { Monitor, Rule }
-import ./program { Action, Assertion, Program, Source, Statement }
+import ./program { Action, Assertion, Program, Source, Statement, inside_at, is_well_nested_at }
 import ./semaphore { Semaphore }
 
 pub data Write { slot: Size, value: Int }
@@ -50,6 +50,8 @@ pub data Failure { cause: Cause, source: Source, thread: Int? }
 pub type Standing = running(ready: List<Int>) | finished | deadlocked
 
 pub fn State.new(program: Program, rule: Rule) -> State {
+  claim result.is_sound(program) and result.rule == rule
+
   threads = program.threads.map(thread => {
     var locals = List.filled(program.bodies[thread.body].local_count, 0)
     locals[0] = thread.me
@@ -70,7 +72,7 @@ spec fn State.is_in_a_queue(self, thread: Int) -> Bool {
     or @monitors.any(monitor => monitor.blocks(thread))
 }
 
-spec fn State.can_move(self, program: Program, thread: Int) -> Bool {
+pub spec fn State.can_move(self, program: Program, thread: Int) -> Bool {
   0 <= thread < @threads.size and not @is_finished(program, thread) and not @is_in_a_queue(thread)
 }
 
@@ -89,7 +91,7 @@ pub fn State.standing(self, program: Program) -> Standing {
   claim (result is :deadlocked) == (not all_finished and none_can_move)
   claim (result is :finished) == all_finished
   claim if result is :running(ready) {
-    every thread in 0..@threads.size { ready.has(thread) == @can_move(program, thread) }
+    every thread: Int { ready.has(thread) == @can_move(program, thread) }
   }
 
   blocked = @blocked_threads()
@@ -116,9 +118,24 @@ pub fn State.memory(self, thread: Int?) -> Memory {
 }
 
 fn State.go_to(edit self, program: Program, thread: Int, target: Size) {
+  spec statements = code_of(program, thread)
+  claim 0 <= thread < @threads.size
+  claim @threads[thread].at == landing(statements, target)
+  claim inside_at(statements, @threads[thread].at) == inside_at(statements, target)
+  claim @threads == (old @threads).with_item_at(thread, ThreadState {
+    ..(old @threads)[thread],
+    at: @threads[thread].at,
+  })
+
   code = program.body_of(thread).code
   var at = target
-  while code.get(at)?.action is some(:jump(next)) { at = next }
+  while code.get(at)?.action is some(:jump(next)) {
+    invariant landing(code, at) == landing(code, target)
+    invariant inside_at(code, at) == inside_at(code, target)
+
+    at = next
+  }
+
   @threads[thread].at = at
 }
 
@@ -244,13 +261,10 @@ fn blaming<T>(source: Source, thread: Int?, work: fn() -> T fails Assertion | Fa
 
 // Moves a thread that's ready.
 pub fn State.step(edit self, program: Program, thread: Int) -> Event {
+  proved require @is_sound(program) and @can_move(program, thread)
   claim if fails { self == old self }
-  claim @rule == old @rule
-  claim if succeeds {
-    (old self).action_of(program, thread) is some(action)
-      and @semaphores_follow(old self, thread, action)
-      and @monitors_follow(old self, thread, action)
-  }
+  claim if succeeds { @is_after_step(old self, program, thread) }
+  claim if succeeds { @is_sound(program) }
 
   statement = program.body_of(thread).code[@threads[thread].at]
   if statement.action is :wait(monitor, _) and @monitors[monitor].signaled.has(thread) {

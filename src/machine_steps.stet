@@ -2,6 +2,14 @@
 // `self` is the state after `thread` has taken a step from `before`.
 part of machine
 
+pub spec fn State.is_after_step(self, before: State, program: Program, thread: Int) -> Bool {
+  before.action_of(program, thread) is some(action)
+    and @rule == before.rule
+    and @semaphores_follow(before, thread, action)
+    and @monitors_follow(before, thread, action)
+    and @threads_follow(before, program, thread, action)
+}
+
 spec fn State.action_of(self, program: Program, thread: Int) -> Action? {
   (try @statement_at(program, thread)).action
 }
@@ -48,13 +56,21 @@ spec fn monitor_named(action: Action) -> Size? {
   }
 }
 
+// A monitor gains a thread only by `enter`, and loses one only by `leave`.
+spec fn keeps_its_threads(now: Monitor, was: Monitor, thread: Int, action: Action) -> Bool {
+  change = Int(action is :enter(_)) - Int(action is :leave(_))
+  every other: Int {
+    now.places(other) == was.places(other) + if other == thread { change } else { 0 }
+  }
+}
+
 // A monitor is changed only by a statement that names it, and under the rule that was chosen.
 spec fn State.monitors_follow(self, before: State, thread: Int, action: Action) -> Bool {
   monitor = monitor_named(action) else return @monitors == before.monitors
   if not differs_only_at(@monitors, before.monitors, monitor) { return false }
   now = @monitors[monitor]
   was = before.monitors[monitor]
-  match action {
+  keeps_its_threads(now, was, thread, action) and match action {
     :enter(_) => now.is_after_enter(was, thread)
     :wait(_, _) if was.signaled.has(thread) => now.is_after_enter_again(was, thread)
     :wait(_, condition) =>
@@ -66,5 +82,60 @@ spec fn State.monitors_follow(self, before: State, thread: Int, action: Action) 
       and was.conditions.get(slot) is some(waiters)
       and now.is_after_waking(was, slot, waiters, before.rule)
     else => now.is_after_leave(was)
+  }
+}
+
+// Whether the step takes `other` past a statement on a semaphore or a monitor.
+spec fn State.lets_through(self, before: State, thread: Int, action: Action, other: Int) -> Bool {
+  match action {
+    :down(reference) => other == thread
+      and before.semaphore_named(thread, reference) is some(semaphore)
+      and semaphore.count > 0
+    :up(reference) => other == thread
+      or (before.semaphore_named(thread, reference) is some(semaphore)
+        and semaphore.queue.first() == other)
+    :leave(monitor) => other == thread or @occupant_of(monitor) == other
+    :enter(monitor) | :wait(monitor, _) | :signal(monitor, _) | :broadcast(monitor, _) =>
+      @occupant_of(monitor) == other and (other == thread or before.occupant_of(monitor) != other)
+    else => false
+  }
+}
+
+spec fn State.semaphore_named(self, thread: Int, reference: Reference) -> Semaphore? {
+  @semaphores.get(try @slot_of(thread, reference))
+}
+
+spec fn State.occupant_of(self, monitor: Size) -> Int? { (try @monitors.get(monitor)).occupant }
+
+// Where a thread comes to rest, once it has followed any jumps. None follows a jump back.
+spec fn landing(code: [Statement], at: Int) -> Int {
+  claim result == at or 0 <= result <= Int.max_value()
+  decreases max(code.size - at, 0)
+
+  some(:jump(target)) = code.get(at)?.action else return at
+  if target > at { landing(code, target) } else { target }
+}
+
+// A thread that's let through goes to its next statement. One that blocks stays where it is, and so
+// does every bystander. No other statement takes a thread into a monitor's block or out of one.
+spec fn State.threads_follow(
+  self,
+  before: State,
+  program: Program,
+  thread: Int,
+  action: Action,
+) -> Bool {
+  @threads.size == before.threads.size and every other, now in @threads {
+    was = before.threads[other]
+    code = code_of(program, other)
+    if @lets_through(before, thread, action, other) {
+      now.at == landing(code, was.at + 1)
+        and now.locals == was.locals
+        and now.pending == was.pending
+    } else if other != thread or action is :down(_) or monitor_named(action) is not none {
+      now == was
+    } else {
+      inside_at(code, now.at) == inside_at(code, was.at)
+    }
   }
 }

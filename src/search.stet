@@ -24,6 +24,12 @@ data Origin { from: Size, thread: Int }
 // compared, and not hashes, so none is skipped by mistake.
 type Reached = Map<List<u8>, Origin?>
 
+spec fn are_sound(program: Program, reached: Reached) -> Bool {
+  every key, _ in reached {
+    bytes.try_decode<State>(key) is some(state) and state.is_sound(program)
+  }
+}
+
 fn replay_of(reached: Reached, last: Origin?) -> Plan {
   var threads = List<Int>(), step = last
   while step is some(origin) {
@@ -52,6 +58,8 @@ fn try_every_schedule(program: Program, rule: Rule, max_bytes: Int) -> Verdict {
   var reached: Reached = Map(), from = 0, used_bytes = 0, can_finish = false
   reached[bytes.encode(start)] = none
   while from < reached.size {
+    invariant are_sound(program, reached)
+
     state = bytes.try_decode<State>(reached.key_at(from)) else panic("a state reads back")
     standing = state.standing(program)
     if standing is :finished { can_finish = true }
@@ -60,6 +68,8 @@ fn try_every_schedule(program: Program, rule: Rule, max_bytes: Int) -> Verdict {
     // Of two schedules that are as short, the one that switches threads less is easier to follow.
     previous = reached.value_at(from)?.thread
     for thread in ready.sorted_by(each => each != previous) {
+      invariant are_sound(program, reached)
+
       origin = Origin { from, thread }
       var next = copy state
       _ = next.step(program, thread) catch _ { return :broken(replay_of(reached, origin)) }

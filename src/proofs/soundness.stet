@@ -1,0 +1,159 @@
+// Why a step keeps a state sound. This uses only what the step claims, and not its code.
+part of machine
+
+proof fn step_keeps_soundness(before: State, after: State, program: Program, thread: Int) {
+  require before.is_sound(program), before.can_move(program, thread)
+  require after.is_after_step(before, program, thread)
+
+  about after.is_after_step(before, program, thread)
+  claim after.is_sound(program)
+
+  prove every at, monitor in after.monitors {
+    every other: Int {
+      holds_rightly(monitor, at, other, after.statement_at(program, other))
+    }
+  } by {
+    step_keeps_monitor(before, after, program, thread, at, other)
+  }
+
+  prove every other: Int { after.queues_rightly(other, after.action_of(program, other)) } by {
+    step_keeps_semaphores(before, after, program, thread, other)
+  }
+}
+
+proof fn step_keeps_monitor(
+  before: State,
+  after: State,
+  program: Program,
+  thread: Int,
+  at: Int,
+  other: Int,
+) {
+  require before.is_sound(program), before.can_move(program, thread)
+  require after.is_after_step(before, program, thread)
+  require 0 <= at < after.monitors.size
+  claim holds_rightly(after.monitors[at], at, other, after.statement_at(program, other))
+
+  action = before.action_of(program, thread) else return
+  was = before.monitors[at]
+  now = after.monitors[at]
+  prove holds_rightly(was, at, other, before.statement_at(program, other))
+  prove holds_rightly(was, at, thread, before.statement_at(program, thread))
+  prove not was.blocks(thread)
+  unblocked_is_active_or_signaled(was, thread)
+  if 0 <= other < before.threads.size {
+    passing_a_statement(program, other, before.threads[other].at, at)
+  }
+
+  if 0 <= thread < before.threads.size {
+    passing_a_statement(program, thread, before.threads[thread].at, at)
+  }
+
+  is_through = after.lets_through(before, thread, action, other)
+  if monitor_named(action) is some(named) and named == at {
+    if other == thread {
+      prove holds_rightly(now, at, other, after.statement_at(program, other))
+    } else if is_through {
+      prove after.occupant_of(named) == now.occupant and before.occupant_of(named) == was.occupant
+      prove now.occupant == other
+      prove if action is :leave(_) { was.occupant == thread }
+      prove was.occupant != other
+      prove now.places(other) == was.places(other)
+      prove was.places(other) == 1
+      prove holds_rightly(now, at, other, after.statement_at(program, other))
+    } else {
+      prove after.statement_at(program, other) == before.statement_at(program, other)
+      prove now.places(other) == was.places(other)
+      prove after.occupant_of(named) == now.occupant and before.occupant_of(named) == was.occupant
+      prove action is :enter(_) or was.signaled.has(thread) or was.occupant == thread
+      prove if was.occupant == other { now.occupant == other }
+      prove if now.occupant == other { was.occupant == other }
+      prove holds_rightly(now, at, other, after.statement_at(program, other))
+    }
+  } else {
+    prove now == was
+    if other == thread {
+      prove holds_rightly(now, at, other, after.statement_at(program, other))
+    } else if is_through {
+      if monitor_named(action) is some(elsewhere) {
+        prove holds_rightly(
+          before.monitors[elsewhere],
+          elsewhere,
+          other,
+          before.statement_at(program, other),
+        )
+        prove after.monitors[elsewhere].occupant == other
+        prove after.monitors[elsewhere].places(other) == before.monitors[elsewhere].places(other)
+        prove before.monitors[elsewhere].places(other) > 0
+        passing_a_statement(program, thread, before.threads[thread].at, elsewhere)
+        prove holds_rightly(
+          before.monitors[elsewhere],
+          elsewhere,
+          thread,
+          before.statement_at(program, thread),
+        )
+        prove before.monitors[elsewhere].occupant != other
+        prove before.action_of(program, other) is some(its) and monitor_named(its) == elsewhere
+      } else {
+        prove before.queues_rightly(other, before.action_of(program, other))
+        prove before.action_of(program, other) is some(:down(_))
+      }
+
+      prove holds_rightly(now, at, other, after.statement_at(program, other))
+    } else {
+      prove after.statement_at(program, other) == before.statement_at(program, other)
+    }
+  }
+}
+
+proof fn unblocked_is_active_or_signaled(monitor: Monitor, thread: Int) {
+  require not monitor.blocks(thread)
+  claim monitor.places(thread)
+    == Int(monitor.occupant == thread) + monitor.signaled.count_of(thread)
+}
+
+// What a statement means for being inside one monitor's block, before it and after it.
+proof fn passing_a_statement(program: Program, thread: Int, at: Size, monitor: Size) {
+  spec code = code_of(program, thread)
+  spec was_inside = inside_at(code, at).has(monitor)
+  spec is_inside = inside_at(code, landing(code, at + 1)).has(monitor)
+  claim if code.get(at) is some(statement) and monitor_named(statement.action) == monitor {
+    was_inside == (statement.action is not :enter(_))
+      and is_inside == (statement.action is not :leave(_))
+  }
+
+  claim if code.get(at) is some(statement)
+      and monitor_named(statement.action) != monitor
+      and statement.action is not :jump(_) {
+    is_inside == was_inside
+  }
+
+  if at < code.size {
+    prove is_well_nested_at(code, at)
+    jumps_stay_inside(program, thread, at + 1)
+  }
+}
+
+proof fn jumps_stay_inside(program: Program, thread: Int, at: Size) {
+  spec code = code_of(program, thread)
+  claim inside_at(code, landing(code, at)) == inside_at(code, at)
+
+  decreases max(code.size - at, 0)
+
+  if code.get(at)?.action is some(:jump(target)) {
+    prove is_well_nested_at(code, at)
+    if target > at { jumps_stay_inside(program, thread, target) }
+  }
+}
+
+proof fn step_keeps_semaphores(
+  before: State,
+  after: State,
+  program: Program,
+  thread: Int,
+  other: Int,
+) {
+  require before.is_sound(program), before.can_move(program, thread)
+  require after.is_after_step(before, program, thread)
+  claim after.queues_rightly(other, after.action_of(program, other))
+}
