@@ -73,7 +73,15 @@ spec fn State.is_in_a_queue(self, thread: Int) -> Bool {
 }
 
 pub spec fn State.can_move(self, program: Program, thread: Int) -> Bool {
-  0 <= thread < @threads.size and not @is_finished(program, thread) and not @is_in_a_queue(thread)
+  @statement_at(program, thread) is not none and not @is_in_a_queue(thread)
+}
+
+pub spec fn State.has_finished(self, program: Program) -> Bool {
+  every thread in 0..@threads.size { @statement_at(program, thread) is none }
+}
+
+pub spec fn State.is_deadlocked(self, program: Program) -> Bool {
+  not @has_finished(program) and every thread in 0..@threads.size { not @can_move(program, thread) }
 }
 
 fn State.blocked_threads(self) -> Set<Int> {
@@ -86,10 +94,8 @@ fn State.blocked_threads(self) -> Set<Int> {
 }
 
 pub fn State.standing(self, program: Program) -> Standing {
-  spec all_finished = every thread in 0..@threads.size { @is_finished(program, thread) }
-  spec none_can_move = every thread in 0..@threads.size { not @can_move(program, thread) }
-  claim (result is :deadlocked) == (not all_finished and none_can_move)
-  claim (result is :finished) == all_finished
+  claim (result is :deadlocked) == @is_deadlocked(program)
+  claim (result is :finished) == @has_finished(program)
   claim if result is :running(ready) {
     every thread: Int { ready.has(thread) == @can_move(program, thread) }
   }

@@ -32,7 +32,11 @@ spec fn holds_rightly(monitor: Monitor, number: Int, thread: Int, next: Statemen
 
 // A thread waits for at most one semaphore, and only at a `down`.
 spec fn State.queues_rightly(self, thread: Int, action: Action?) -> Bool {
-  @semaphores.sum(semaphore => semaphore.queue.count_of(thread)) <= Int(action is some(:down(_)))
+  @times_queued(thread) <= Int(action is some(:down(_)))
+}
+
+spec fn State.times_queued(self, thread: Int) -> Int {
+  @semaphores.sum(semaphore => semaphore.queue.count_of(thread))
 }
 
 // A thread is active in a monitor exactly if it's inside the block and isn't waiting to get back

@@ -1,4 +1,6 @@
 // Looks through every schedule of a program for one that breaks it.
+part proofs/search
+
 import bytes
 import ./machine { State }
 import ./monitor { Rule }
@@ -24,12 +26,6 @@ data Origin { from: Size, thread: Int }
 // compared, and not hashes, so none is skipped by mistake.
 type Reached = Map<List<u8>, Origin?>
 
-spec fn are_sound(program: Program, reached: Reached) -> Bool {
-  every key, _ in reached {
-    bytes.try_decode<State>(key) is some(state) and state.is_sound(program)
-  }
-}
-
 fn replay_of(reached: Reached, last: Origin?) -> Plan {
   var threads = List<Int>(), step = last
   while step is some(origin) {
@@ -40,7 +36,34 @@ fn replay_of(reached: Reached, last: Origin?) -> Plan {
   Plan { chosen: Schedule.of(threads.reversed()) }
 }
 
+// This is none if the step fails.
+fn after_step(program: Program, state: State, thread: Int) -> State? {
+  proved require state.is_sound(program) and state.can_move(program, thread)
+  claim if result is some(next) {
+    next.is_after_step(state, program, thread) and next.is_sound(program)
+  }
+
+  var next = copy state
+  _ = next.step(program, thread) catch _ { return none }
+  next
+}
+
+spec fn ends_badly(program: Program, state: State) -> Bool {
+  state.is_deadlocked(program)
+    or (state.has_finished(program) and not state.check_final_assertions(program) succeeds)
+}
+
+// Nothing goes wrong when these threads move in turn, up to the first that can't.
+spec fn survives(program: Program, state: State, schedule: [Int]) -> Bool {
+  if not state.is_sound(program) or ends_badly(program, state) { return false }
+  thread = schedule.first() else return true
+  if not state.can_move(program, thread) { return true }
+  after_step(program, state, thread) is some(next) and survives(program, next, schedule[1..])
+}
+
 fn is_bad_ending(program: Program, state: State) -> Bool {
+  claim result == ends_badly(program, state)
+
   match state.standing(program) {
     :running(_) => false
     :deadlocked => true
@@ -53,12 +76,19 @@ fn is_bad_ending(program: Program, state: State) -> Bool {
 
 // Goes breadth first, so a schedule that it finds is as short as any.
 fn try_every_schedule(program: Program, rule: Rule, max_bytes: Int) -> Verdict {
+  claim if result is :safe(_, _) {
+    every schedule: List<Int> { survives(program, State(program, rule), schedule) }
+  }
+
   start = State(program, rule)
   if is_bad_ending(program, start) { return :broken(Plan {}) }
   var reached: Reached = Map(), from = 0, used_bytes = 0, can_finish = false
   reached[bytes.encode(start)] = none
+  spec var states: List<State> = [start]
   while from < reached.size {
-    invariant are_sound(program, reached)
+    invariant 0 <= from <= states.size and states.has(start)
+    invariant lists(reached, states) and are_well(program, states)
+    invariant every at in 0..from { is_explored(program, states[at], states) }
 
     state = bytes.try_decode<State>(reached.key_at(from)) else panic("a state reads back")
     standing = state.standing(program)
@@ -67,21 +97,31 @@ fn try_every_schedule(program: Program, rule: Rule, max_bytes: Int) -> Verdict {
 
     // Of two schedules that are as short, the one that switches threads less is easier to follow.
     previous = reached.value_at(from)?.thread
-    for thread in ready.sorted_by(each => each != previous) {
-      invariant are_sound(program, reached)
+    in_order = ready.sorted_by(each => each != previous)
+    for done, thread in in_order {
+      invariant from < states.size and states[from] == state and states.has(start)
+      invariant lists(reached, states) and are_well(program, states)
+      invariant every at in 0..from { is_explored(program, states[at], states) }
+      invariant every at in 0..done { steps_into(program, state, in_order[at], states) }
 
       origin = Origin { from, thread }
-      var next = copy state
-      _ = next.step(program, thread) catch _ { return :broken(replay_of(reached, origin)) }
+      next = after_step(program, state, thread) else return :broken(replay_of(reached, origin))
       key = bytes.encode(next)
+      prove bytes.try_decode<State>(key) == next
+      prove if reached.has(key) { states.has(next) }
       if reached.has(key) { continue }
       if is_bad_ending(program, next) { return :broken(replay_of(reached, origin)) }
       used_bytes += key.size + bytes_per_entry
       if used_bytes > max_bytes { return :undecided(reached.size) }
       reached[key] = origin
+      spec states += [next]
     }
 
     from += 1
+  }
+
+  prove every schedule: List<Int> { survives(program, start, schedule) } by {
+    nothing_escapes(program, states, start, schedule)
   }
 
   :safe(reached.size, can_finish)
@@ -89,6 +129,11 @@ fn try_every_schedule(program: Program, rule: Rule, max_bytes: Int) -> Verdict {
 
 // A search that runs out of room has only seen short schedules, so some long ones are tried too.
 pub fn search(program: Program, rule: Rule, max_bytes: Int) -> Verdict {
+  // A program is never called safe if some schedule breaks it.
+  claim if result is :safe(_, _) {
+    every schedule: List<Int> { survives(program, State(program, rule), schedule) }
+  }
+
   verdict = try_every_schedule(program, rule, max_bytes)
   :undecided(states) = verdict else return verdict
   for seed in 1..=seed_count(states) {

@@ -76,24 +76,7 @@ proof fn step_keeps_monitor(
       prove holds_rightly(now, at, other, after.statement_at(program, other))
     } else if is_through {
       if monitor_named(action) is some(elsewhere) {
-        prove holds_rightly(
-          before.monitors[elsewhere],
-          elsewhere,
-          other,
-          before.statement_at(program, other),
-        )
-        prove after.monitors[elsewhere].occupant == other
-        prove after.monitors[elsewhere].places(other) == before.monitors[elsewhere].places(other)
-        prove before.monitors[elsewhere].places(other) > 0
-        passing_a_statement(program, thread, before.threads[thread].at, elsewhere)
-        prove holds_rightly(
-          before.monitors[elsewhere],
-          elsewhere,
-          thread,
-          before.statement_at(program, thread),
-        )
-        prove before.monitors[elsewhere].occupant != other
-        prove before.action_of(program, other) is some(its) and monitor_named(its) == elsewhere
+        waiter_is_admitted(before, after, program, thread, elsewhere, other)
       } else {
         prove before.queues_rightly(other, before.action_of(program, other))
         prove before.action_of(program, other) is some(:down(_))
@@ -156,4 +139,63 @@ proof fn step_keeps_semaphores(
   require before.is_sound(program), before.can_move(program, thread)
   require after.is_after_step(before, program, thread)
   claim after.queues_rightly(other, after.action_of(program, other))
+
+  action = before.action_of(program, thread) else return
+  had = before.times_queued(other)
+  has = after.times_queued(other)
+  is_through = after.lets_through(before, thread, action, other)
+  prove before.queues_rightly(other, before.action_of(program, other))
+  prove had >= 0
+  prove if other == thread { had == 0 }
+
+  // Count its places in the queues, by what the statement is.
+  if action is :down(reference) | :up(reference)
+      and before.slot_of(thread, reference) is some(slot) {
+    was = before.semaphores[slot]
+    now = after.semaphores[slot]
+    prove after.semaphores == before.semaphores.with_item_at(slot, now)
+    prove has == had - was.queue.count_of(other) + now.queue.count_of(other)
+    if action is :down(_) {
+      prove has == had + Int(other == thread and not is_through)
+    } else {
+      prove has == had - Int(was.queue.first() == other)
+    }
+  } else {
+    prove has == had
+    if other != thread and is_through and monitor_named(action) is some(monitor) {
+      waiter_is_admitted(before, after, program, thread, monitor, other)
+    }
+  }
+
+  // A thread that has moved is in no queue, and any other is at the same statement.
+  prove has == 0 or after.action_of(program, other) == before.action_of(program, other)
+}
+
+// A bystander that's given a monitor was waiting at one of that monitor's statements.
+proof fn waiter_is_admitted(
+  before: State,
+  after: State,
+  program: Program,
+  thread: Int,
+  monitor: Size,
+  other: Int,
+) {
+  require before.is_sound(program), before.can_move(program, thread)
+  require after.is_after_step(before, program, thread)
+  require other != thread
+  require before.action_of(program, thread) is some(action)
+    and monitor_named(action) == monitor
+    and after.lets_through(before, thread, action, other)
+  claim before.action_of(program, other) is some(its) and monitor_named(its) == monitor
+
+  was = before.monitors[monitor]
+  now = after.monitors[monitor]
+  prove holds_rightly(was, monitor, other, before.statement_at(program, other))
+  prove holds_rightly(was, monitor, thread, before.statement_at(program, thread))
+  passing_a_statement(program, thread, before.threads[thread].at, monitor)
+  prove after.occupant_of(monitor) == now.occupant and before.occupant_of(monitor) == was.occupant
+  prove now.occupant == other
+  prove now.places(other) == was.places(other)
+  prove was.places(other) > 0
+  prove was.occupant != other
 }
