@@ -21,10 +21,19 @@ pub type Ending =
 pub data Outcome { ending: Ending, steps: Int, state: State }
 
 pub fn run<E>(program: Program, rule: Rule, plan: Plan, watch: fn(Step, State) fails E) -> Outcome {
+  claim if succeeds { result.state.is_sound(program) and result.state.rule == rule }
+
+  // Deadlock is declared exactly when the run has reached one, even if it's also out of steps.
+  claim if succeeds {
+    (result.ending is :deadlocked) == result.state.is_deadlocked(program)
+  }
+
+  claim if succeeds and result.ending is :finished { result.state.has_finished(program) }
+
   var state = State(program, rule), steps = 0, rng = plan.seed.map(seed => random.new(seed))
   var schedule = copy plan.chosen
   loop {
-    invariant state.is_sound(program)
+    invariant state.is_sound(program) and state.rule == rule
 
     chosen = schedule.next()
     ready = match state.standing(program) {
