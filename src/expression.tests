@@ -21,6 +21,7 @@ test "arithmetic is exact, or else a fault" (operator: Operator, left: Int, righ
 }
 
 expect Operator.divide.apply(Int.min_value(), -1) fails :overflow
+expect Operator.remainder.apply(Int.min_value(), -1) == 0
 
 test "an index can't reach a neighboring variable" {
   slots = Slots { name: "a", first: 1, array_size: 2 }

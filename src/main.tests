@@ -46,6 +46,27 @@ test "a seed gives the same run every time" with scenarios {
   })
 }
 
+// A seed that's written in a handout has to give the same run in a later release.
+test "a seed picks the same threads as it always has" with scenarios {
+  with_program(`var x thread t[3] { repeat 3 { var y = x; x = y * 10 + me + 1 } }`, () => {
+    expect run_command("run p -q --seed 7").stdout == "Finished after 30 steps.\n  x = 312112\n"
+    expect run_command("run p -q").stdout == "Finished after 30 steps.\n  x = 2323\n"
+  })
+}
+
+test "the command that compare prints shows the same failure" with scenarios {
+  with_program("", () => {
+    file = each("buffer_if.wake", "signal_first.wake", "philosophers.wake", "lost_signal.wake")
+    findings = run_command("compare {file}").stdout.split_text("\n\n").list()
+    expect findings.any(finding => finding.contains("To watch it"))
+    for finding in findings {
+      (failure, some(arguments)) = finding.cut_text("  To watch it: wakeup ") else continue
+      stdout = failure.lines()[1..].map(line => "{line[2..]}\n").join("")
+      expect run_command("{arguments} -q") == CommandResult { exit_code: 1, stdout }
+    }
+  })
+}
+
 test "a chosen schedule lets a second consumer steal an item, but only under mesa" with scenarios {
   with_program("", () => {
     theft = "--schedule consumer.0:3,producer:7,consumer.1:6,consumer.0:2"

@@ -32,6 +32,20 @@ test value_of {
   "x == 0 and 1 / 0"         => 0
 }
 
+// Compares a number below 2, then 2 itself, and then one above it.
+fn answers_of(symbol: Str) -> Text {
+  [1, 2, 3].map(left => "{value_of("{left} {symbol} 2")}").join("")
+}
+
+test answers_of {
+  "==" => "010"
+  "!=" => "101"
+  "<"  => "100"
+  "<=" => "110"
+  ">"  => "001"
+  ">=" => "011"
+}
+
 expect value_of("(".repeat(500)) fails TooDeep {}
 expect value_of(each("not ", "-", "a[").repeat(500)) fails TooDeep {}
 expect value_of("1" + " + 1".repeat(99_999)) == 100_000

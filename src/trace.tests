@@ -47,6 +47,8 @@ test "each monitor step says what it did" {
   ]
 }
 
+expect effects_of(handshake, :mesa, [0, 0, 1, 1, 1, 0]).last() == "wakes, and gets back in"
+
 test "semaphores show their counts and their waiters" {
   source = `semaphore s[2] = 1 thread t[2] { down s[1]; up s[1] }`
   expect steps_of(source, :mesa, [0, 1])[1].ends_with("s[0] = 1 [], s[1] = 0 [t.1]\n")

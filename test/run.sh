@@ -41,6 +41,13 @@ for threads in 'thread t[2] { x = x + 1 }' 'thread t {}'; do
   expect_text out 'finally assert x == 2'
 done
 
+# Lost output isn't mistaken for a verdict.
+if [ -w /dev/full ]; then
+  to_full_disk() { "$PROGRAM" "$@" > /dev/full; }
+  expect_exit 4 to_full_disk compare good
+  expect_text err 'the output is incomplete'
+fi
+
 expect_exit 2 "$PROGRAM" run missing
 expect_text err 'no such file or folder'
 
