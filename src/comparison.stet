@@ -23,7 +23,9 @@ fn replay_command(file: Str, program: Program, rule: Rule, plan: Plan) -> Text {
     "--schedule {shlex.quote(plan.chosen.written(program))}"
   }
 
-  "wakeup run {shlex.quote(file)} --signal {rule.name} {choice}"
+  // A name that begins with a dash would be read as an option.
+  folder = if file.starts_with("-") { "./" } else { "" }
+  "wakeup run {folder}{shlex.quote(file)} --signal {rule.name} {choice}"
 }
 
 fn counted(states: Int) -> Text { states.with_noun("state", "states") }

@@ -16,9 +16,9 @@ test "the conclusion says no more than was found under each rule" {
   ]
 }
 
-fn last_line_on(source: Str, file: Str = "p") -> Text {
+fn last_line_on(source: Str) -> Text {
   program = parser.parse(source)
-  text = finding(file, program, :hoare, search.search(program, :hoare, 1000))
+  text = finding("p", program, :hoare, search.search(program, :hoare, 1000))
   "{text.lines().last() else ""}"
 }
 

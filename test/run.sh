@@ -41,6 +41,13 @@ for threads in 'thread t[2] { x = x + 1 }' 'thread t {}'; do
   expect_text out 'finally assert x == 2'
 done
 
+# A name that begins with a dash isn't replayed as an option.
+cp stuck "./-it's stuck"
+expect_exit 1 "$PROGRAM" compare -- "-it's stuck"
+replay=$(sed -n 's/^  To watch it: //p' out | head -n 1)
+expect_exit 1 eval "$replay"
+expect_text out 'Deadlock after 1 step'
+
 # Lost output isn't mistaken for a verdict.
 if [ -w /dev/full ]; then
   to_full_disk() { "$PROGRAM" "$@" > /dev/full; }
