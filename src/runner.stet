@@ -33,7 +33,8 @@ pub fn run<E>(program: Program, rule: Rule, plan: Plan, watch: fn(Step, State) f
   var state = State(program, rule), steps = 0, rng = plan.seed.map(seed => random.new(seed))
   var schedule = copy plan.chosen
   loop {
-    invariant state.is_sound(program) and state.rule == rule
+    // This is what `step` needs.
+    invariant state.is_sound(program)
 
     chosen = schedule.next()
     ready = match state.standing(program) {

@@ -39,7 +39,6 @@ proof fn step_keeps_monitor(
   now = after.monitors[at]
   prove holds_rightly(was, at, other, before.statement_at(program, other))
   prove holds_rightly(was, at, thread, before.statement_at(program, thread))
-  prove not was.blocks(thread)
   unblocked_is_active_or_signaled(was, thread)
   if 0 <= other < before.threads.size {
     passing_a_statement(program, other, before.threads[other].at, at)
@@ -49,42 +48,25 @@ proof fn step_keeps_monitor(
     passing_a_statement(program, thread, before.threads[thread].at, at)
   }
 
+  if other == thread { return }
   is_through = after.lets_through(before, thread, action, other)
   if monitor_named(action) is some(named) and named == at {
-    if other == thread {
-      prove holds_rightly(now, at, other, after.statement_at(program, other))
-    } else if is_through {
-      prove after.occupant_of(named) == now.occupant and before.occupant_of(named) == was.occupant
-      prove now.occupant == other
-      prove if action is :leave(_) { was.occupant == thread }
-      prove was.occupant != other
-      prove now.places(other) == was.places(other)
-      prove was.places(other) == 1
-      prove holds_rightly(now, at, other, after.statement_at(program, other))
-    } else {
-      prove after.statement_at(program, other) == before.statement_at(program, other)
-      prove now.places(other) == was.places(other)
-      prove after.occupant_of(named) == now.occupant and before.occupant_of(named) == was.occupant
-      prove action is :enter(_) or was.signaled.has(thread) or was.occupant == thread
-      prove if was.occupant == other { now.occupant == other }
-      prove if now.occupant == other { was.occupant == other }
-      prove holds_rightly(now, at, other, after.statement_at(program, other))
-    }
-  } else {
-    prove now == was
-    if other == thread {
-      prove holds_rightly(now, at, other, after.statement_at(program, other))
-    } else if is_through {
-      if monitor_named(action) is some(elsewhere) {
-        waiter_is_admitted(before, after, program, thread, elsewhere, other)
-      } else {
-        prove before.queues_rightly(other, before.action_of(program, other))
-        prove before.action_of(program, other) is some(:down(_))
-      }
+    if is_through { return }
 
-      prove holds_rightly(now, at, other, after.statement_at(program, other))
+    // A bystander that stays where it is neither gains this monitor nor loses it.
+    prove after.statement_at(program, other) == before.statement_at(program, other)
+    prove now.places(other) == was.places(other)
+    prove after.occupant_of(named) == now.occupant and before.occupant_of(named) == was.occupant
+    prove action is :enter(_) or was.signaled.has(thread) or was.occupant == thread
+    prove if was.occupant == other { now.occupant == other }
+    prove if now.occupant == other { was.occupant == other }
+  } else if is_through {
+    // One that another monitor or a semaphore lets through wasn't at a statement of this monitor's.
+    if monitor_named(action) is some(elsewhere) {
+      waiter_is_admitted(before, after, program, thread, elsewhere, other)
     } else {
-      prove after.statement_at(program, other) == before.statement_at(program, other)
+      prove before.queues_rightly(other, before.action_of(program, other))
+      prove before.action_of(program, other) is some(:down(_))
     }
   }
 }
@@ -111,10 +93,7 @@ proof fn passing_a_statement(program: Program, thread: Int, at: Size, monitor: S
     is_inside == was_inside
   }
 
-  if at < code.size {
-    prove is_well_nested_at(code, at)
-    jumps_stay_inside(program, thread, at + 1)
-  }
+  if at < code.size { jumps_stay_inside(program, thread, at + 1) }
 }
 
 proof fn jumps_stay_inside(program: Program, thread: Int, at: Size) {
@@ -124,7 +103,6 @@ proof fn jumps_stay_inside(program: Program, thread: Int, at: Size) {
   decreases max(code.size - at, 0)
 
   if code.get(at)?.action is some(:jump(target)) {
-    prove is_well_nested_at(code, at)
     if target > at { jumps_stay_inside(program, thread, target) }
   }
 }
@@ -145,8 +123,6 @@ proof fn step_keeps_semaphores(
   has = after.times_queued(other)
   is_through = after.lets_through(before, thread, action, other)
   prove before.queues_rightly(other, before.action_of(program, other))
-  prove had >= 0
-  prove if other == thread { had == 0 }
 
   // Count its places in the queues, by what the statement is.
   if action is :down(reference) | :up(reference)
@@ -191,8 +167,6 @@ proof fn waiter_is_admitted(
   was = before.monitors[monitor]
   now = after.monitors[monitor]
   prove holds_rightly(was, monitor, other, before.statement_at(program, other))
-  prove holds_rightly(was, monitor, thread, before.statement_at(program, thread))
-  passing_a_statement(program, thread, before.threads[thread].at, monitor)
   prove after.occupant_of(monitor) == now.occupant and before.occupant_of(monitor) == was.occupant
   prove now.occupant == other
   prove now.places(other) == was.places(other)
