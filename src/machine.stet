@@ -51,6 +51,11 @@ pub type Standing = running(ready: List<Int>) | finished | deadlocked
 
 pub fn State.new(program: Program, rule: Rule) -> State {
   claim result.is_sound(program) and result.rule == rule
+  claim result.threads.size == program.threads.size and result.threads.all(thread => thread.at == 0)
+  claim result.semaphores.size == program.initial_counts.size
+  claim every slot, semaphore in result.semaphores {
+    semaphore.count == program.initial_counts[slot] and semaphore.queue.is_empty()
+  }
 
   threads = program.threads.map(thread => {
     var locals = List.filled(program.bodies[thread.body].local_count, 0)
@@ -268,6 +273,7 @@ fn blaming<T>(source: Source, thread: Int?, work: fn() -> T fails Assertion | Fa
 // Moves a thread that's ready.
 pub fn State.step(edit self, program: Program, thread: Int) -> Event {
   proved require @is_sound(program) and @can_move(program, thread)
+  claim if (old self).goes_wrong(program, thread) is some(is_wrong) { fails == is_wrong }
   claim if fails { self == old self }
   claim if succeeds { @is_after_step(old self, program, thread) }
   claim if succeeds { @is_sound(program) }
@@ -287,6 +293,8 @@ pub fn State.step(edit self, program: Program, thread: Int) -> Event {
 }
 
 pub fn State.check_final_assertions(self, program: Program) {
+  claim succeeds == every final in program.final_assertions { @meets(none, final.0) }
+
   for (assertion, source) in program.final_assertions {
     blaming(source, none, () => check(assertion, @memory(none)))
   }

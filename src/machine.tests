@@ -20,6 +20,8 @@ test final_x {
   `repeat 2 { var y; y = y + 1; x = x + y }` => 2
   `if 0 { x = 1 } else if 1 { x = 2 } else { x = 3 }` => 2
   `if 0 { x = 1 } else if 0 { x = 2 } else { x = 3 }` => 3
+  `if 1 { x = 1 } else if 1 { x = 2 } else if 1 { x = 3 } else { x = 4 }` => 1
+  `if -1 { assert -1; x = not -1 or -2 and -3 }` => 1
   `if 1 { if 0 { x = 1 } } else { x = 2 }`   => 0
   `repeat 3 { if x == 1 { x = 5 } else { x = x + 1 } }` => 6
 }
@@ -30,6 +32,11 @@ test "an update is lost if another comes between its read and its write" {
   source = `var x thread t[2] { x = x + 1 } finally assert x == 2`
   expect run_to_end(source).shared == [2]
   expect run_to_end(source, [0, 1]) fails Failure { cause: :assertion(_), thread: none, .. }
+}
+
+test "every final assertion is checked" {
+  source = `thread t {} finally assert 1 finally assert 0 finally assert 1`
+  expect run_to_end(source) fails Failure { source: Source { text: "finally assert 0", .. }, .. }
 }
 
 test "a failure names its thread and its statement" {

@@ -139,3 +139,25 @@ spec fn State.threads_follow(
     }
   }
 }
+
+// Whether an assertion, or a statement on a semaphore or a monitor, goes wrong. This is none for
+// the other statements, which can only go wrong in working out a value.
+spec fn State.goes_wrong(self, program: Program, thread: Int) -> Bool? {
+  match try @action_of(program, thread) {
+    :assertion(assertion) => not @meets(thread, assertion)
+    :enter(_) | :leave(_) => false
+    :wait(monitor, _) if @monitors.get(monitor) is some(it) and it.signaled.has(thread) => false
+    :down(named) | :wait(_, named) | :signal(_, named) | :broadcast(_, named) =>
+      @slot_of(thread, named) is none
+    :up(named) => (@semaphore_named(thread, named)?.count else Int.max_value()) == Int.max_value()
+    else => none
+  }
+}
+
+spec fn State.meets(self, thread: Int?, assertion: Assertion) -> Bool {
+  @value_of(thread, assertion.condition) is some(value) and value != 0
+}
+
+fn State.value_of(self, thread: Int?, expr: Expr) -> Int? {
+  expr.value(@memory(thread)) catch _ { none }
+}

@@ -132,6 +132,19 @@ test "compare admits that it ran out of room" with scenarios {
   })
 }
 
+test "compare doesn't pass a program that it could only settle under one rule" with scenarios {
+  source = [
+    `var a[100] monitor m { var stage; condition c }`,
+    `thread t { enter m { if stage == 0 { wait c; while stage == 2 { a[0] = a[0] + 1 } } } }`,
+    `thread u { enter m { stage = 1; signal c; stage = 2 } }`,
+  ]
+  with_program(lines(source), () => {
+    result = run_command("compare p --memory 1")
+    expect result.exit_code == 3
+    expect result.stdout.count("No schedule fails") == 1 and result.stdout.count("Undecided") == 1
+  })
+}
+
 test "bad input is refused before anything runs" with scenarios {
   with_program("\u{feff}thread t \{\r\n  x = 1\r\n}", () => {
     expect run_command("run p")

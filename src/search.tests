@@ -25,6 +25,11 @@ test "a search that's cut short never says that a program is safe" {
   expect verdict_on(`var x thread t { repeat 50 { x = x + 1 } }`, 1000) is :undecided(_)
 }
 
+test "a seed finds a deadlock that's too deep for the search" {
+  expect verdict_on(`semaphore s = 100 thread t { loop { down s } }`, 1000)
+    is :broken(Plan { seed: 1, .. })
+}
+
 test "a seed finds a failure that's too deep for the search" {
   expect verdict_on(`var x thread t { loop { x = x + 1; assert x < 100 } }`, 1000)
     is :broken(Plan { seed: 1, .. })
