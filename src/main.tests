@@ -132,6 +132,13 @@ test "compare admits that it ran out of room" with scenarios {
   })
 }
 
+test "compare finds a lost update that only shows at the end of a long run" with scenarios {
+  with_program(`var x thread t[2] { repeat 1000 { x = x + 1 } } finally assert x == 2000`, () => {
+    expect run_command("run p -q").stdout.starts_with("Assertion failed after 6,002 steps.")
+    expect conclusion_on("p --memory 1") == (1, "The program is broken under both rules.")
+  })
+}
+
 test "compare doesn't pass a program that it could only settle under one rule" with scenarios {
   source = [
     `var a[100] monitor m { var stage; condition c }`,
