@@ -29,3 +29,30 @@ test last_line_on {
   `thread t { repeat 50 {} assert 0 }` => "  To watch it: wakeup run p --signal hoare --seed 1"
   `thread t { repeat 50 {} }`          => "  Undecided: nothing failed in the first 8 states, or with 1 seed."
 }
+
+type Turns = Int where 0 <= it <= 8000
+type Room = Int where 0 <= it <= 1_000_000
+
+// Every schedule of this fails, in one of the three ways, but not until the turns are over.
+fn late_failure(turns: Turns) -> Program {
+  ending = each(`assert 0 }`, `down s }`, `} finally assert 0`)
+  parser.parse("semaphore s = 0 thread t \{ repeat {turns} \{} {ending}")
+}
+
+// The number that a text gives for a noun, as in "5,000 steps".
+fn number_of(noun: Str, text: Str) -> Size? {
+  words = text.words().list()
+  at = try words.find_where(word => word.starts_with(noun))
+  Size.of(try words[at - 1].replace(",", "").to_int())
+}
+
+test "no run fails that an undecided finding says was tried" (turns: Turns, max_bytes: Room) {
+  program = late_failure(turns)
+  text = finding("p", program, :mesa, search.search(program, :mesa, max_bytes))
+  if not text.contains("Undecided") { return }
+  seeds = number_of("seed", text) else panic("it says how many seeds were tried")
+  for seed in 1..=seeds {
+    plan = Plan { seed, max_steps: number_of("step", text) }
+    expect runner.run_unwatched(program, :mesa, plan).ending is :out_of_steps
+  }
+}

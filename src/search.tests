@@ -34,3 +34,11 @@ test "a seed finds a failure that's too deep for the search" {
   expect verdict_on(`var x thread t { loop { x = x + 1; assert x < 100 } }`, 1000)
     is :broken(Plan { seed: 1, .. })
 }
+
+// Two threads have far more states than a run has steps, so only a seed gets to the end.
+test "a seed is followed for as many steps as there was room for states" {
+  turns = 500 * each(1..=10)
+  source = "thread t[2] \{ repeat {turns} \{} } finally assert 0"
+  :undecided(states) = verdict_on(source) else return
+  expect runner.run_unwatched(parser.parse(source), :mesa, Plan { seed: 1 }).steps > states
+}
