@@ -41,7 +41,11 @@ pub fn finding(file: Str, program: Program, rule: Rule, verdict: Verdict) -> Tex
       if outcome.ending is not (:deadlocked | :failed(_)) { panic("a failure can be replayed") }
       "{trace.ending(program, outcome)}To watch it: {replay_command(file, program, rule, plan)}"
     }
-    :undecided(states) => "Undecided: nothing failed in the first {counted(states)}, or with {search.seed_count(states).with_noun("seed", "seeds")}."
+    :undecided(states) => {
+      seeds = search.seed_count(states).with_noun("seed", "seeds")
+      runs = "the first {search.steps_per_seed.with_commas()} steps of {seeds}"
+      "Undecided: nothing failed in the first {counted(states)}, or in {runs}."
+    }
   }
 
   "Under {rule.name}, {rule.meaning}.\n" + text.lines().map(line => "  {line}\n").join("")

@@ -27,7 +27,7 @@ test last_line_on {
   `thread t { loop {} }`               => "  No schedule finishes, either: it runs forever."
   `thread t { assert 0 }`              => "  To watch it: wakeup run p --signal hoare --schedule t"
   `thread t { repeat 50 {} assert 0 }` => "  To watch it: wakeup run p --signal hoare --seed 1"
-  `thread t { repeat 50 {} }`          => "  Undecided: nothing failed in the first 8 states, or with 1 seed."
+  `thread t { repeat 50 {} }`          => "  Undecided: nothing failed in the first 8 states, or in the first 5,000 steps of 1 seed."
 }
 
 type Turns = Int where 0 <= it <= 8000

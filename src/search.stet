@@ -13,10 +13,10 @@ pub type Verdict = safe(states: Size, can_finish: Bool) | broken(Plan) | undecid
 // About what a state takes in memory, besides its own bytes.
 const bytes_per_entry = 100
 
-const steps_per_seed = 5000
+pub const steps_per_seed = 5000
 
-// The seeds take about as many steps as the search reached states. A large program's steps are
-// slow, and a fixed number of them could take hours.
+// A round of seeds takes about as many steps as the search reached states. A large program's steps
+// are slow, and a fixed number of them could take hours.
 pub fn seed_count(states: Size) -> Int { states.ceil_div(steps_per_seed) }
 
 // The step that first led to a state, from the one at position `from`.
@@ -127,6 +127,25 @@ fn try_every_schedule(program: Program, rule: Rule, max_bytes: Int) -> Verdict {
   :safe(reached.size, can_finish)
 }
 
+// Short runs come first, since their failures are easier to follow. But a `finally assert` can only
+// fail at the end of a run, so a second round follows each seed as far as it can afford to.
+fn breaking_seed(program: Program, rule: Rule, states: Size) -> Int? {
+  for seed in 1..=seed_count(states) {
+    outcome = runner.run_unwatched(program, rule, Plan { seed, max_steps: steps_per_seed })
+    if outcome.ending is :deadlocked | :failed(_) { return seed }
+  }
+
+  var seed = 1, steps_left = Int(states)
+  while steps_left > steps_per_seed {
+    outcome = runner.run_unwatched(program, rule, Plan { seed, max_steps: steps_left })
+    if outcome.ending is :deadlocked | :failed(_) { return seed }
+    steps_left -= outcome.steps
+    seed += 1
+  }
+
+  none
+}
+
 // A search that runs out of room has only seen short schedules, so some long ones are tried too.
 pub fn search(program: Program, rule: Rule, max_bytes: Int) -> Verdict {
   // A program is never called safe if some schedule breaks it.
@@ -136,10 +155,6 @@ pub fn search(program: Program, rule: Rule, max_bytes: Int) -> Verdict {
 
   verdict = try_every_schedule(program, rule, max_bytes)
   :undecided(states) = verdict else return verdict
-  for seed in 1..=seed_count(states) {
-    outcome = runner.run_unwatched(program, rule, Plan { seed, max_steps: steps_per_seed })
-    if outcome.ending is :deadlocked | :failed(_) { return :broken(Plan { seed }) }
-  }
-
-  verdict
+  seed = breaking_seed(program, rule, states) else return verdict
+  :broken(Plan { seed })
 }
