@@ -152,6 +152,13 @@ test "compare doesn't pass a program that it could only settle under one rule" w
   })
 }
 
+test "a comment doesn't hide the lines after a carriage return" with scenarios {
+  source = ["var x", `thread t[2] { x = x + 1 }`, "// No update is lost.", "finally assert x == 2"]
+  with_program(source.join("\r"), () => {
+    expect conclusion_on("p") == (1, "The program is broken under both rules.")
+  })
+}
+
 test "bad input is refused before anything runs" with scenarios {
   with_program("\u{feff}thread t \{\r\n  x = 1\r\n}", () => {
     expect run_command("run p")
