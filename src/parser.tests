@@ -49,3 +49,22 @@ test "an assignment is split only if it both reads and writes what threads share
   is_split = program.bodies[0].code.map(statement => statement.action is :update(_, _))
   expect is_split == [false, false, false, true, true]
 }
+
+table LineEnding | text: Str {
+  unix           | "\n"
+  windows        | "\r\n"
+  classic_mac    | "\r"
+}
+
+data LineStyle { has_comment: Bool, ending: LineEnding }
+
+test "comments and line endings change no statement, and no line number" (styles: [LineStyle; 6]) {
+  lines = ["var x", `thread t {`, "x = x", "+ 1", `assert x, "// x" }`, "finally assert x == 1"]
+  var source = ""
+  for at, style in styles {
+    comment = if style.has_comment { " // x = 2" } else { "" }
+    source.add("{lines[at]}{comment}{style.ending.text}")
+  }
+
+  expect parse(source) == parse(lines.join("\n"))
+}
