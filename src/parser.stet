@@ -175,7 +175,9 @@ fn Parser.declaration(edit self) {
 }
 
 pub fn parse(source: Str) -> Program {
-  var parser = Parser { tokens: Tokens(source) }
+  // The scanner ends a comment, and counts a line, only at an LF.
+  text = source.replace("\r\n", "\n").replace("\r", "\n")
+  var parser = Parser { tokens: Tokens(text) }
   while parser.tokens.peek().kind != :end {
     parser.declaration() catch TooDeep(_) {
       fail parser.tokens.error_at(parser.tokens.peek(), "this is nested over {max_nesting} deep")
