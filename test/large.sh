@@ -30,3 +30,10 @@ check 3 'Undecided' compare unbounded --memory 16
 
 { echo 'var x thread t {'; yes 'if x >= 0 { x = x + 1 }' | head -n 100000; echo '}'; } > long
 check 0 'x = 100000' run long --quiet
+
+# These threads take turns 20,000 times, and Linux won't pass a schedule that long as an argument.
+echo 'semaphore empty = 1 semaphore full = 0 finally assert false
+  thread producer { repeat 10000 { down empty; up full } }
+  thread consumer { repeat 10000 { down full; up empty } }' > turns
+check 1 'broken under both rules' compare turns
+check 1 'Assertion failed after 60,002 steps' $(sed -n 's/^  To watch it: wakeup //p' out | head -n 1)

@@ -48,6 +48,15 @@ replay=$(sed -n 's/^  To watch it: //p' out | head -n 1)
 expect_exit 1 eval "$replay"
 expect_text out 'Deadlock after 1 step'
 
+# The shell can pass on a name that has a line break, or isn't UTF-8.
+for name in "$(printf 'two\nlines')" "$(printf 'caf\351')"; do
+  cp stuck "$name"
+  expect_exit 1 "$PROGRAM" compare "$name"
+  replay=$(sed -n 's/^  To watch it: wakeup //p' out | head -n 1)
+  expect_exit 1 bash -c "\"\$PROGRAM\" $replay"
+  expect_text out 'Deadlock after 1 step'
+done
+
 # Lost output isn't mistaken for a verdict.
 if [ -w /dev/full ]; then
   to_full_disk() { "$PROGRAM" "$@" > /dev/full; }
