@@ -1,4 +1,5 @@
 // These tests run the real main on a simulated machine.
+import shlex
 import server/scenarios { CommandResult, run_command, start_command, write_file }
 
 const examples = embed "../examples/"
@@ -54,6 +55,24 @@ test "a seed picks the same threads as it always has" with scenarios {
   })
 }
 
+const max_argument_bytes = 128 * 1024  // Linux's limit, which `sh -c` puts on a whole command.
+
+// Each command that compare prints has to fit on a command line, and show the failure above it.
+fn expect_replays(file: Str) {
+  findings = run_command("compare -- {shlex.quote(file)}").stdout.split_text("\n\n").list()
+  expect findings.any(finding => finding.contains("To watch it"))
+  for finding in findings {
+    (failure, some(arguments)) = finding.cut_text("  To watch it: wakeup ") else continue
+    expect arguments.size < max_argument_bytes
+    expect not arguments.chars.any(c => c.is_unsafe_to_print())
+    lines_of_failure = failure.lines()[1..].map(line => "{line[2..]}\n").join("")
+    replay = run_command(arguments)
+    expect replay.exit_code == 1 and replay.stderr == ""
+    expect replay.stdout.starts_with(failure.lines()[0]) and replay.stdout.contains("\nstart\n")
+    expect replay.stdout.ends_with("\n\n{lines_of_failure}")
+  }
+}
+
 test "the command that compare prints shows the same failure" with scenarios {
   with_program("", () => {
     file = each("buffer_if.wake", "signal_first.wake", "philosophers.wake", "lost_signal.wake")
@@ -65,6 +84,26 @@ test "the command that compare prints shows the same failure" with scenarios {
       expect run_command("{arguments} -q") == CommandResult { exit_code: 1, stdout }
     }
   })
+}
+
+test "a failure can be watched whatever its file is called" (letters: List<Char>) with scenarios {
+  file =
+    letters.first_items(20).filter(c => c != '/' and Int(c) != 0).map(c => "{c}").join("") + "w"
+  with_program("", () => {
+    write_file(file, `thread t { assert false }`)
+    expect_replays(file)
+  })
+}
+
+// Long names make a long schedule out of a few steps.
+test "a failure can be watched however long its schedule is" with scenarios {
+  padding = "_".repeat(each(0, 600, 1200, 1400, 1700))
+  source = [
+    `semaphore ping = 1 semaphore pong = 0 finally assert false`,
+    "thread a{padding} \{ repeat 40 \{ down ping; up pong } }",
+    "thread b{padding} \{ repeat 40 \{ down pong; up ping } }",
+  ]
+  with_program(lines(source), () => expect_replays("p"))
 }
 
 test "a chosen schedule lets a second consumer steal an item, but only under mesa" with scenarios {
