@@ -33,6 +33,8 @@
 - When the states don't fit, `compare` tries seeds for 5,000 steps each, and then follows seeds to
   their ends. Each round takes about as many steps as there was room for states.
 - A line ends at LF, CR LF or a CR alone.
+- In a command that `compare` prints, a file's name that can't be shown as it is gets `$'…'` quotes,
+  which bash and zsh read.
 - No name may hide another, even a monitor's. Different threads may use the same local names.
 - Sizes, initial values outside threads, and the count of a `repeat` are constants. Arrays can't be
   declared inside a thread.

@@ -16,21 +16,34 @@ pub table conclusion(hoare: Verdict, mesa: Verdict) -> Str {
   _             | _             => "No failure was found, but some schedules weren't tried. Raise --memory to try more."
 }
 
-fn replay_command(file: Str, program: Program, rule: Rule, plan: Plan) -> Text {
+// A file's name as one word for a shell, which is safe to print on one line.
+fn shell_word(file: [u8]) -> Text {
+  // A name that begins with a dash would be read as an option.
+  folder = if file.starts_with("-") { "./" } else { "" }
+  if file.utf8() is some(name) and not name.chars.any(c => c.is_unsafe_to_print()) {
+    return "{folder}{shlex.quote(name)}"
+  }
+
+  escaped = file.map(byte => {
+    if byte.is_letter() { "{Char(byte)}" } else { "\\{Int(byte).to_radix(8, 3)}" }
+  })
+
+  "{folder}$'{escaped.join("")}'"
+}
+
+fn replay_command(file: [u8], program: Program, rule: Rule, plan: Plan) -> Text {
   choice = if plan.seed is some(seed) {
     "--seed {seed}"
   } else {
     "--schedule {shlex.quote(plan.chosen.written(program))}"
   }
 
-  // A name that begins with a dash would be read as an option.
-  folder = if file.starts_with("-") { "./" } else { "" }
-  "wakeup run {folder}{shlex.quote(file)} --signal {rule.name} {choice}"
+  "wakeup run {shell_word(file)} --signal {rule.name} {choice}"
 }
 
 fn counted(states: Int) -> Text { states.with_noun("state", "states") }
 
-pub fn finding(file: Str, program: Program, rule: Rule, verdict: Verdict) -> Text {
+pub fn finding(file: [u8], program: Program, rule: Rule, verdict: Verdict) -> Text {
   text: Text = match verdict {
     :safe(states, can_finish) => {
       note = if can_finish { "" } else { "\nNo schedule finishes, either: it runs forever." }

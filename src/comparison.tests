@@ -56,3 +56,6 @@ test "no run fails that an undecided finding says was tried" (turns: Turns, max_
     expect runner.run_unwatched(program, :mesa, plan).ending is :out_of_steps
   }
 }
+
+expect shell_word("-it's") == "./" + shlex.quote("-it's")
+expect shell_word("-a\n'b") == `./$'\055a\012\047b'`

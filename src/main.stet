@@ -96,7 +96,7 @@ fn compare(file: cli.File, options: CompareOptions, print: fn([u8]) fails io.Err
   program = load(file)
   verdicts = [Rule.hoare, :mesa].map(rule => {
     verdict = search.search(program, rule, Int(options.memory) * 1_000_000)
-    print(comparison.finding(file.text(), program, rule, verdict) + "\n")
+    print(comparison.finding(file.setting().exact_bytes(), program, rule, verdict) + "\n")
     verdict
   })
 
