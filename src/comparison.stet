@@ -6,6 +6,12 @@ import ./runner { Plan }
 import ./search { Verdict }
 import ./trace
 
+// Linux refuses an argument of 128 KB. This leaves room for a user to add options.
+const max_command_bytes = 100_000
+
+// What the command line asked for.
+pub data Request { file: List<u8>, megabytes: Int }
+
 pub table conclusion(hoare: Verdict, mesa: Verdict) -> Str {
   :safe(_, _)   | :safe(_, _)   => "The program is safe under both rules."
   :safe(_, _)   | :broken(_)    => "The program relies on a signal handing the monitor over at once."
@@ -31,19 +37,24 @@ fn shell_word(file: [u8]) -> Text {
   "{folder}$'{escaped.join("")}'"
 }
 
-fn replay_command(file: [u8], program: Program, rule: Rule, plan: Plan) -> Text {
+fn replay_command(request: Request, program: Program, rule: Rule, plan: Plan) -> Text {
   choice = if plan.seed is some(seed) {
     "--seed {seed}"
   } else {
     "--schedule {shlex.quote(plan.chosen.written(program))}"
   }
 
-  "wakeup run {shell_word(file)} --signal {rule.name} {choice}"
+  file = shell_word(request.file)
+  command = "wakeup run {file} --signal {rule.name} {choice}"
+  if command.size <= max_command_bytes { return command }
+
+  // With as much memory, the search finds the same failure again.
+  "wakeup compare {file} --memory {request.megabytes} --watch {rule.name}"
 }
 
 fn counted(states: Int) -> Text { states.with_noun("state", "states") }
 
-pub fn finding(file: [u8], program: Program, rule: Rule, verdict: Verdict) -> Text {
+pub fn finding(request: Request, program: Program, rule: Rule, verdict: Verdict) -> Text {
   text: Text = match verdict {
     :safe(states, can_finish) => {
       note = if can_finish { "" } else { "\nNo schedule finishes, either: it runs forever." }
@@ -52,7 +63,8 @@ pub fn finding(file: [u8], program: Program, rule: Rule, verdict: Verdict) -> Te
     :broken(plan) => {
       outcome = runner.run_unwatched(program, rule, plan)
       if outcome.ending is not (:deadlocked | :failed(_)) { panic("a failure can be replayed") }
-      "{trace.ending(program, outcome)}To watch it: {replay_command(file, program, rule, plan)}"
+      command = replay_command(request, program, rule, plan)
+      "{trace.ending(program, outcome)}To watch it: {command}"
     }
     :undecided(states) => {
       seeds = search.seed_count(states).with_noun("seed", "seeds")

@@ -8,7 +8,7 @@ import ./parser
 import ./program { Program }
 import ./runner { Ending, Plan }
 import ./schedule
-import ./search
+import ./search { Verdict }
 import ./trace
 
 // Runs threads that use semaphores and monitors, under Hoare's or Mesa's rule for a signal.
@@ -26,12 +26,13 @@ data RunOptions {
 
 data CompareOptions {
   memory: Megabytes = 256,  // give up once the states under one rule fill about this much
+  watch: Rule?,             // try only this rule, and print each step of the failure that's found
 }
 
 type Megabytes = u32 where it >= 1
 
 Command is cli.Cli
-CompareOptions is cli.Cli { memory as "--memory MB" }
+CompareOptions is cli.Cli { memory as "--memory MB", watch as "--watch RULE" }
 
 RunOptions is cli.Cli {
   signal as "--signal RULE", schedule as "--schedule THREADS", quiet as "-q --quiet"
@@ -74,35 +75,52 @@ fn plan_for(program: Program, options: RunOptions) -> Plan {
   Plan { chosen, seed: options.seed, max_steps: options.steps }
 }
 
-fn run(program: Program, options: RunOptions, print: fn([u8]) fails io.Error) -> Exit {
-  rule = options.signal
-  plan = plan_for(program, options)
-  if not options.quiet {
+fn run(
+  program: Program,
+  rule: Rule,
+  plan: Plan,
+  quiet: Bool,
+  print: fn([u8]) fails io.Error,
+) -> Exit {
+  if not quiet {
     seeded = if plan.seed is some(seed) { " The seed is {seed}." } else { "" }
     print("Under {rule.name}, {rule.meaning}.{seeded}\n\n")
     print(trace.start(program, rule))
   }
 
   outcome = runner.run(program, rule, plan, (step, state) => {
-    if not options.quiet { print(trace.step(program, step, state)) }
+    if not quiet { print(trace.step(program, step, state)) }
   })
 
-  if not options.quiet { print("\n") }
+  if not quiet { print("\n") }
   print(trace.ending(program, outcome))
   exit_for(outcome.ending)
 }
 
+fn exit_for_verdicts(verdicts: [Verdict]) -> Exit {
+  if verdicts.any(verdict => verdict is :broken(_)) { return :found_bug }
+  if verdicts.any(verdict => verdict is :undecided(_)) { :undecided } else { :all_well }
+}
+
 fn compare(file: cli.File, options: CompareOptions, print: fn([u8]) fails io.Error) -> Exit {
   program = load(file)
+  request = comparison.Request { file: file.setting().exact_bytes(), megabytes: options.memory }
+  max_bytes = request.megabytes * 1_000_000
+  if options.watch is some(rule) {
+    verdict = search.search(program, rule, max_bytes)
+    if verdict is :broken(plan) { return run(program, rule, plan, quiet: false, print) }
+    print(comparison.finding(request, program, rule, verdict))
+    return exit_for_verdicts([verdict])
+  }
+
   verdicts = [Rule.hoare, :mesa].map(rule => {
-    verdict = search.search(program, rule, Int(options.memory) * 1_000_000)
-    print(comparison.finding(file.setting().exact_bytes(), program, rule, verdict) + "\n")
+    verdict = search.search(program, rule, max_bytes)
+    print(comparison.finding(request, program, rule, verdict) + "\n")
     verdict
   })
 
   print("{comparison.conclusion(verdicts[0], verdicts[1])}\n")
-  if verdicts.any(verdict => verdict is :broken(_)) { return :found_bug }
-  if verdicts.any(verdict => verdict is :undecided(_)) { :undecided } else { :all_well }
+  exit_for_verdicts(verdicts)
 }
 
 fn complain(exit: Exit, message: Str) -> u8 {
@@ -114,7 +132,10 @@ fn main() -> u8 {
   var exit = Exit.all_well
   io.with_stdout(print => {
     exit = match command {
-      :run(file, options) => run(load(file), options, print)
+      :run(file, options) => {
+        program = load(file)
+        run(program, options.signal, plan_for(program, options), options.quiet, print)
+      }
       :compare(file, options) => compare(file, options, print)
     }
   }) catch e {

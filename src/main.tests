@@ -106,6 +106,22 @@ test "a failure can be watched however long its schedule is" with scenarios {
   with_program(lines(source), () => expect_replays("p"))
 }
 
+test "--watch prints the run that fails, or else the finding under that rule" with scenarios {
+  with_program(`var a[100] thread t { loop { a[0] = a[0] + 1 } }`, () => {
+    schedule = "producer,consumer.0:3,producer:6,consumer.1:6,consumer.0:2"
+    expect run_command("compare buffer_if.wake --watch mesa")
+      == run_command("run buffer_if.wake --schedule {schedule}")
+    expect run_command("compare buffer_if.wake --watch hoare") == CommandResult {
+      stdout: lines([
+        "Under hoare, a signal hands the monitor over at once.",
+        "  No schedule fails or deadlocks, in all 335 states.",
+      ]),
+    }
+
+    expect run_command("compare p --memory 1 --watch mesa").exit_code == 3
+  })
+}
+
 test "a chosen schedule lets a second consumer steal an item, but only under mesa" with scenarios {
   with_program("", () => {
     theft = "--schedule consumer.0:3,producer:7,consumer.1:6,consumer.0:2"
