@@ -273,7 +273,7 @@ fn blaming<T>(source: Source, thread: Int?, work: fn() -> T fails Assertion | Fa
 // Moves a thread that's ready.
 pub fn State.step(edit self, program: Program, thread: Int) -> Event {
   proved require @is_sound(program) and @can_move(program, thread)
-  claim if (old self).goes_wrong(program, thread) is some(is_wrong) { fails == is_wrong }
+  claim fails == (old self).goes_wrong(program, thread)
   claim if fails { self == old self }
   claim if succeeds { @is_after_step(old self, program, thread) }
   claim if succeeds { @is_sound(program) }

@@ -140,17 +140,20 @@ spec fn State.threads_follow(
   }
 }
 
-// Whether an assertion, or a statement on a semaphore or a monitor, goes wrong. This is none for
-// the other statements, which can only go wrong in working out a value.
-spec fn State.goes_wrong(self, program: Program, thread: Int) -> Bool? {
-  match try @action_of(program, thread) {
+// Whether a thread's next step goes wrong.
+pub spec fn State.goes_wrong(self, program: Program, thread: Int) -> Bool {
+  action = @action_of(program, thread) else return false
+  match action {
     :assertion(assertion) => not @meets(thread, assertion)
-    :enter(_) | :leave(_) => false
+    :enter(_) | :leave(_) | :repeat(_, _, _) | :jump(_) => false
+    :update(_, _) if @threads.get(thread)?.pending is not none => false
+    :assign(target, value) | :update(target, value) =>
+      @slot_of(thread, target.reference) is none or @value_of(thread, value) is none
+    :branch(condition, _) => @value_of(thread, condition) is none
     :wait(monitor, _) if @monitors.get(monitor) is some(it) and it.signaled.has(thread) => false
     :down(named) | :wait(_, named) | :signal(_, named) | :broadcast(_, named) =>
       @slot_of(thread, named) is none
     :up(named) => (@semaphore_named(thread, named)?.count else Int.max_value()) == Int.max_value()
-    else => none
   }
 }
 

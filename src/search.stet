@@ -39,6 +39,7 @@ fn replay_of(reached: Reached, last: Origin?) -> Plan {
 // This is none if the step fails.
 fn after_step(program: Program, state: State, thread: Int) -> State? {
   proved require state.is_sound(program) and state.can_move(program, thread)
+  claim (result is none) == state.goes_wrong(program, thread)
   claim if result is some(next) {
     next.is_after_step(state, program, thread) and next.is_sound(program)
   }
