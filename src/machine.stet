@@ -293,7 +293,7 @@ pub fn State.step(edit self, program: Program, thread: Int) -> Event {
 }
 
 pub fn State.check_final_assertions(self, program: Program) {
-  claim succeeds == every final in program.final_assertions { @meets(none, final.0) }
+  claim succeeds == @meets_final_assertions(program)
 
   for (assertion, source) in program.final_assertions {
     blaming(source, none, () => check(assertion, @memory(none)))

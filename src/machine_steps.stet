@@ -157,6 +157,15 @@ pub spec fn State.goes_wrong(self, program: Program, thread: Int) -> Bool {
   }
 }
 
+pub spec fn State.can_fail(self, program: Program) -> Bool {
+  if @has_finished(program) { return not @meets_final_assertions(program) }
+  any thread in 0..@threads.size { @can_move(program, thread) and @goes_wrong(program, thread) }
+}
+
+pub spec fn State.meets_final_assertions(self, program: Program) -> Bool {
+  every final in program.final_assertions { @meets(none, final.0) }
+}
+
 spec fn State.meets(self, thread: Int?, assertion: Assertion) -> Bool {
   @value_of(thread, assertion.condition) is some(value) and value != 0
 }

@@ -28,7 +28,14 @@ pub fn run<E>(program: Program, rule: Rule, plan: Plan, watch: fn(Step, State) f
     (result.ending is :deadlocked) == result.state.is_deadlocked(program)
   }
 
-  claim if succeeds and result.ending is :finished { result.state.has_finished(program) }
+  claim if succeeds and result.ending is :finished {
+    result.state.has_finished(program) and result.state.meets_final_assertions(program)
+  }
+
+  // A step that goes wrong ends the run as a failure, and no failure is made up.
+  claim before State.step { State.step never failed }
+  claim if succeeds and State.step failed { result.ending is :failed(_) }
+  claim if succeeds and result.ending is :failed(_) { result.state.can_fail(program) }
 
   var state = State(program, rule), steps = 0, rng = plan.seed.map(seed => random.new(seed))
   var schedule = copy plan.chosen
