@@ -277,6 +277,7 @@ pub fn State.step(edit self, program: Program, thread: Int) -> Event {
   claim if fails { self == old self }
   claim if succeeds { @is_after_step(old self, program, thread) }
   claim if succeeds { @is_sound(program) }
+  claim if succeeds { @has_no_stray_effect(old self, program, thread) }
 
   statement = program.body_of(thread).code[@threads[thread].at]
   if statement.action is :wait(monitor, _) and @monitors[monitor].signaled.has(thread) {

@@ -140,6 +140,20 @@ spec fn State.threads_follow(
   }
 }
 
+// Only an assignment changes a variable that threads share, and an assertion just goes on to the
+// next statement.
+spec fn State.has_no_stray_effect(self, before: State, program: Program, thread: Int) -> Bool {
+  match before.action_of(program, thread) {
+    some(:assign(_, _) | :update(_, _)) => true
+    some(:assertion(_)) => @shared == before.shared
+      and before.threads.get(thread) is some(was)
+      and @threads.get(thread) is some(now)
+      and now.at == landing(code_of(program, thread), was.at + 1)
+      and now.locals == was.locals
+    else => @shared == before.shared
+  }
+}
+
 // Whether a thread's next step goes wrong.
 pub spec fn State.goes_wrong(self, program: Program, thread: Int) -> Bool {
   action = @action_of(program, thread) else return false
