@@ -1,12 +1,18 @@
 # Notes
 
 ## Open questions about the spec
+- **Is a program that can get stuck spinning "safe"?** Here it is, with exit code 0, since the spec
+  declares deadlock only when no thread can move. That covers two threads that each raise a flag and
+  spin on the other's, a program that finishes under hoare but spins forever under mesa, and
+  philosophers that are all blocked while one more thread loops. The only hint is a note if no
+  schedule at all finishes. `compare` could instead report a state from which none finishes.
 - **What does "ready" promise a signaled waiter?** Nothing here: under Mesa's rule it has to enter
   again in a step of its own, so any thread may get in first, even the signaler.
 - **What happens to a signaler that hands the monitor over?** It waits in an urgent queue, which is
   served before the entry queue, as in Hoare's paper.
 - **Who is first in a queue?** Always the thread that has waited longest. There are no spurious
-  wake-ups.
+  wake-ups. So a program that relies on either is called safe, though POSIX and Java promise
+  neither.
 
 ## Rules that must always hold
 1. At most one thread is active inside a monitor.
@@ -29,7 +35,7 @@
   schedule finishes.
 - A run ends at its first failure, even if the schedule goes on. A chosen thread that's blocked or
   finished ends it with exit code 2.
-- A schedule that `compare` prints is as short as any that fails.
+- A schedule that `compare` prints is as short as any that fails. A seed's run may be longer.
 - When the states don't fit, `compare` tries seeds for 5,000 steps each, and then follows seeds to
   their ends. Each round takes about as many steps as there was room for states.
 - A line ends at LF, CR LF or a CR alone.
