@@ -28,8 +28,9 @@ pub fn run<E>(program: Program, rule: Rule, plan: Plan, watch: fn(Step, State) f
     (result.ending is :deadlocked) == result.state.is_deadlocked(program)
   }
 
-  claim if succeeds and result.ending is :finished {
-    result.state.has_finished(program) and result.state.meets_final_assertions(program)
+  claim if succeeds and result.ending is :finished { result.state.has_finished(program) }
+  claim if succeeds and result.state.has_finished(program) {
+    (result.ending is :failed(_)) == not result.state.meets_final_assertions(program)
   }
 
   // A step that goes wrong ends the run as a failure, and no failure is made up.
