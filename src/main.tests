@@ -207,6 +207,219 @@ test "compare doesn't pass a program that it could only settle under one rule" w
   })
 }
 
+// The command's second word names the file that has `source`.
+fn expect_output(command: Str, source: [Str], exit_code: Int, output: [Str]) {
+  with_program("", () => {
+    write_file(command.words().list()[1], lines(source))
+    expect run_command(command) == CommandResult { exit_code, stdout: lines(output) }
+  })
+}
+
+test "a program that only finishes under hoare relies on the hand-over" with scenarios {
+  source = [
+    `var done = 0`,
+    `monitor m { var go; var asleep; condition c }`,
+    `thread worker {`,
+    `  enter m { asleep = 1; while not go { wait c } }`,
+    `  done = 1`,
+    `}`,
+    `thread boss {`,
+    `  var sent = 0`,
+    `  while not sent { enter m { if asleep { go = 1; signal c; go = 0; sent = 1 } } }`,
+    `  while not done { }`,
+    `}`,
+  ]
+
+  expect_output("compare pulse.wake", source, exit_code: 1, [
+    "Under hoare, a signal hands the monitor over at once.",
+    "  No schedule fails or deadlocks, in all 38 states.",
+    "",
+    "Under mesa, a signal only makes a waiter ready.",
+    "  Stuck for good after 17 steps.",
+    "    worker, line 4: wait c  -> waits for a signal on c",
+    "    boss, line 10: while not done  -> spins",
+    "  To watch it: wakeup run pulse.wake --signal mesa --schedule worker:4,boss:10,worker:3",
+    "",
+    "The program relies on a signal handing the monitor over at once.",
+  ])
+}
+
+test "two threads that spin on each other's flags are stuck" with scenarios {
+  source = [
+    `var wants[2]`,
+    `thread t[2] {`,
+    `  wants[me] = true`,
+    `  while wants[1 - me] { }`,
+    `  wants[me] = false`,
+    `}`,
+  ]
+
+  expect_output("compare flags.wake", source, exit_code: 1, [
+    "Under hoare, a signal hands the monitor over at once.",
+    "  Stuck for good after 2 steps.",
+    "    t.0, line 4: while wants[1 - me]  -> spins",
+    "    t.1, line 4: while wants[1 - me]  -> spins",
+    "  To watch it: wakeup run flags.wake --signal hoare --schedule t.0,t.1",
+    "",
+    "Under mesa, a signal only makes a waiter ready.",
+    "  Stuck for good after 2 steps.",
+    "    t.0, line 4: while wants[1 - me]  -> spins",
+    "    t.1, line 4: while wants[1 - me]  -> spins",
+    "  To watch it: wakeup run flags.wake --signal mesa --schedule t.0,t.1",
+    "",
+    "The program is broken under both rules.",
+  ])
+}
+
+test "a thread that loops doesn't hide two that hold each other's semaphores" with scenarios {
+  source = [
+    `semaphore a = 1`,
+    `semaphore b = 1`,
+    `thread x { down a; down b; up b; up a }`,
+    `thread y { down b; down a; up a; up b }`,
+    `thread clock { loop { } }`,
+  ]
+
+  expect_output("compare clock.wake", source, exit_code: 1, [
+    "Under hoare, a signal hands the monitor over at once.",
+    "  Stuck for good after 4 steps.",
+    "    x, line 3: down b  -> waits for an up on b",
+    "    y, line 4: down a  -> waits for an up on a",
+    "  To watch it: wakeup run clock.wake --signal hoare --schedule x,y:2,x",
+    "",
+    "Under mesa, a signal only makes a waiter ready.",
+    "  Stuck for good after 4 steps.",
+    "    x, line 3: down b  -> waits for an up on b",
+    "    y, line 4: down a  -> waits for an up on a",
+    "  To watch it: wakeup run clock.wake --signal mesa --schedule x,y:2,x",
+    "",
+    "The program is broken under both rules.",
+  ])
+}
+
+test "a thread can be stuck inside an endless loop" with scenarios {
+  source = [
+    `var turn = 0`,
+    `thread eager { loop { while turn != 0 { }; turn = 1 } }`,
+    `thread once { while turn != 1 { }; turn = 0 }`,
+  ]
+
+  expect_output("compare turns.wake", source, exit_code: 1, [
+    "Under hoare, a signal hands the monitor over at once.",
+    "  Stuck for good after 9 steps.",
+    "    eager, line 2: while turn != 0  -> spins",
+    "  To watch it: wakeup run turns.wake --signal hoare --schedule eager:4,once:2,eager:3",
+    "",
+    "Under mesa, a signal only makes a waiter ready.",
+    "  Stuck for good after 9 steps.",
+    "    eager, line 2: while turn != 0  -> spins",
+    "  To watch it: wakeup run turns.wake --signal mesa --schedule eager:4,once:2,eager:3",
+    "",
+    "The program is broken under both rules.",
+  ])
+}
+
+test "--watch prints the steps that leave threads stuck" with scenarios {
+  source = [
+    `monitor m { var go }`,
+    `thread waiter { enter m { while not go { } } }`,
+    `thread setter { enter m { go = true } }`,
+  ]
+
+  expect_output("compare hog.wake --watch hoare", source, exit_code: 1, [
+    "Under hoare, a signal hands the monitor over at once.",
+    "",
+    "start",
+    "        ready [waiter setter]",
+    "        m: free, entry [], urgent []",
+    "   1  waiter, line 2: enter m  -> gets in",
+    "        ready [waiter setter]",
+    "        m: waiter inside, entry [], urgent []",
+    "   2  setter, line 3: enter m  -> joins the entry queue",
+    "        ready [waiter]",
+    "        m: waiter inside, entry [setter], urgent []",
+    "",
+    "Stuck for good after 2 steps.",
+    "  waiter, line 2: while not go  -> spins",
+    "  setter, line 3: enter m  -> waits for waiter to leave m",
+  ])
+}
+
+test "threads that only an unfair schedule starves aren't stuck" with scenarios {
+  source = [
+    `var wants[2]`,
+    `var turn`,
+    `var inside`,
+    `thread t[2] {`,
+    `  while true {`,
+    `    wants[me] = true`,
+    `    turn = 1 - me`,
+    `    while wants[1 - me] and turn != me { }`,
+    `    inside = inside + 1`,
+    `    assert inside == 1`,
+    `    inside = inside - 1`,
+    `    wants[me] = false`,
+    `  }`,
+    `}`,
+  ]
+
+  expect_output("compare peterson.wake", source, exit_code: 0, [
+    "Under hoare, a signal hands the monitor over at once.",
+    "  No schedule fails or deadlocks, in all 74 states.",
+    "  No schedule finishes, either: it runs forever.",
+    "",
+    "Under mesa, a signal only makes a waiter ready.",
+    "  No schedule fails or deadlocks, in all 74 states.",
+    "  No schedule finishes, either: it runs forever.",
+    "",
+    "The program is safe under both rules.",
+  ])
+}
+
+test "a failure is reported even if getting stuck takes fewer steps" with scenarios {
+  source = [
+    `var x`,
+    `thread a { x = 1 }`,
+    `thread b {`,
+    `  if x == 0 { while x != 2 { } }`,
+    `  x = 3`,
+    `  assert x == 1`,
+    `}`,
+  ]
+
+  expect_output("compare both.wake", source, exit_code: 1, [
+    "Under hoare, a signal hands the monitor over at once.",
+    "  Assertion failed at step 4.",
+    "    b, line 6: assert x == 1",
+    "    where x = 3",
+    "  To watch it: wakeup run both.wake --signal hoare --schedule a,b:3",
+    "",
+    "Under mesa, a signal only makes a waiter ready.",
+    "  Assertion failed at step 4.",
+    "    b, line 6: assert x == 1",
+    "    where x = 3",
+    "  To watch it: wakeup run both.wake --signal mesa --schedule a,b:3",
+    "",
+    "The program is broken under both rules.",
+  ])
+}
+
+test "a run that leaves threads stuck just stops where its schedule ends" with scenarios {
+  source = [
+    `var wants[2]`,
+    `thread t[2] {`,
+    `  wants[me] = true`,
+    `  while wants[1 - me] { }`,
+    `  wants[me] = false`,
+    `}`,
+  ]
+
+  expect_output("run flags.wake --schedule t.0,t.1 -q", source, exit_code: 3, [
+    "Stopped after 2 steps, where the schedule ends.",
+    "  wants = [1, 1]",
+  ])
+}
+
 test "a comment doesn't hide the lines after a carriage return" with scenarios {
   source = ["var x", `thread t[2] { x = x + 1 }`, "// No update is lost.", "finally assert x == 2"]
   with_program(source.join("\r"), () => {
