@@ -1,10 +1,13 @@
 // Checks the machine and the search against the model.
+import ./comparison { Request }
 import ./machine { State }
 import ./model { Finding, Model, model_of }
 import ./model_programs { Op, Team, Value, source_of }
 import ./monitor { Rule }
 import ./parser
+import ./program { Program }
 import ./runner { Plan }
+import ./schedule
 import ./search
 
 // The machine keeps `me`, and then each variable and count of turns in the order of their lines.
@@ -53,6 +56,27 @@ pub fn follow(teams: [Team], rule: Rule, seed: Int) {
   expect (outcome.ending is not (:finished | :out_of_steps)) == model.is_broken()
 }
 
+// The schedule in a report has to take the model to a state that has settled, in the fewest steps.
+// The report has to list just the threads that are stuck there, and say which of them spin.
+fn expect_stuck(report: Str, program: Program, take model: Model, fewest_steps: Int) {
+  lines = report.lines()
+  expect lines[1] == "  Stuck for good after {fewest_steps.with_noun("step", "steps")}."
+  written = report.words().list().last() else panic("it ends with a schedule")
+  var chosen = schedule.parse(program, written.trim_chars("'")), steps = 0
+  while chosen.next() is some(thread) {
+    expect model.ready().has(thread)
+    model.step(thread)
+    steps += 1
+  }
+
+  futures = model.futures()
+  expect steps == fewest_steps and futures.is_settled(0)
+  listed =
+    lines[2..lines.size - 1].map(line => ("{line.trim().cut(',').0}", line.ends_with("spins")))
+  expect listed == futures.stuck_threads()[0]
+    .map(thread => { (program.threads[thread].name, model.ready().has(thread)) })
+}
+
 // The search has to break what the model can, in as few steps. If neither can, it has to have
 // reached as many states, so a step that it skips shows even in a program with no bug.
 pub fn compare_searches(teams: [Team], rule: Rule, max_states: Int) -> Finding {
@@ -71,6 +95,10 @@ pub fn compare_searches(teams: [Team], rule: Rule, max_states: Int) -> Finding {
 
   match finding {
     :breaks(fewest_steps) => expect steps == fewest_steps
+    :stuck(fewest_steps) => {
+      report = comparison.finding(Request { file: [], megabytes: 1 }, program, rule, verdict)
+      expect_stuck(report, program, model_of(teams, rule), fewest_steps)
+    }
     :safe(states, can_finish) => expect verdict == :safe(states, can_finish)
     :too_large(safe_steps) => expect verdict is :undecided(_) or (steps else 0) > safe_steps
   }

@@ -127,8 +127,61 @@ test "the search agrees with the model on a random program" (program: Int, rule:
 test "random programs end in every way" {
   findings = List.filled_by(200, seed => compare_searches(random_teams(seed, 2), :mesa, 1000))
   expect findings.count(it => it is :breaks(steps) and steps > 5) >= 5
+  expect findings.count(it => it is :stuck(steps) and steps > 5) >= 5
   expect findings.count(it => it is :safe(states, true) and states > 50) >= 5
   expect findings.count(it => it is :safe(states, false) and states > 50) >= 5
+}
+
+// A test that names no variable makes a `while` endless, but not an `if`.
+fn Author.spin_test(edit self) -> Value {
+  match @rng.below(8) {
+    0 => :less(:number(@rng.below(2)), :number(1))
+    1 => :me
+    else =>
+      :equal(:of(if @rng.below(2) == 0 { :x } else { :a(:number(0)) }), :number(@rng.below(2)))
+  }
+}
+
+// Threads that spin, block and loop on two flags and a semaphore. None of these statements fails.
+fn Author.spinning_statement(edit self, depth: Int) {
+  choice = @rng.below(if depth == 0 { 6 } else { 12 })
+  @ops.push(match choice {
+    0 | 1 => :set(:x, :number(choice))
+    2 | 3 => :set(:a(:number(0)), :number(choice - 2))
+    4 => :set(:x, :opposite(:of(:x)))
+    5 => :down(1, :number(0))
+    6 => :begin_loop
+    7 => :begin_repeat(2)
+    8 => :begin_if(@spin_test())
+    else => :begin_while(@spin_test())
+  })
+
+  if choice < 5 { return }
+  if depth > 0 {
+    for _ in 0..@rng.below(3) { @spinning_statement(depth - 1) }
+  }
+
+  @ops.push(if choice == 5 { :up(1, :number(0)) } else { :end })
+}
+
+fn spinning_teams(seed: Int) -> List<Team> {
+  var rng = random.new(seed)
+  [1, 1 + rng.below(2)].map(size => {
+    var author = Author { rng: random.new(rng.below(1 << 62)) }
+    for _ in 0..=rng.below(2) { author.spinning_statement(depth: 2) }
+    Team { ops: author.ops, size }
+  })
+}
+
+test "the search agrees with the model on threads that spin" (program: Int) {
+  _ = compare_searches(spinning_teams(program), :mesa, 1000)
+}
+
+test "threads that spin end in every way" {
+  findings = List.filled_by(200, seed => compare_searches(spinning_teams(seed), :mesa, 1000))
+  expect findings.count(it => it is :stuck(steps) and steps > 5) >= 10
+  expect findings.count(it => it is :safe(states, true) and states > 50) >= 10
+  expect findings.count(it => it is :safe(states, false) and states > 50) >= 10
 }
 
 // The ways that a student might write a buffer with room for one item.

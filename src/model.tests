@@ -1,5 +1,6 @@
 // A plain model of the language. It's written from the words of the spec, README.md and NOTES.md,
 // and calls none of the code that it checks.
+import graph { Graph }
 import ./model_programs { Name, Op, Team, Value }
 import ./monitor { Rule }
 
@@ -248,8 +249,66 @@ pub fn Model.step(edit self, thread: Int) {
   @now.aside.sort_by(it => "{it.1}")
 }
 
+fn is_constant(value: Value) -> Bool {
+  match value {
+    :number(_) => true
+    :me | :of(_) => false
+    :modulo(inner, _) | :opposite(inner) => is_constant(inner)
+    :plus(left, right) | :equal(left, right) | :less(left, right) | :both(left, right) =>
+      is_constant(left) and is_constant(right)
+  }
+}
+
+// Whether the thread has finished, or its next step begins a turn of an endless loop.
+fn Model.gets_on(self, thread: Int) -> Bool {
+  @place_of(thread) is none and match @ops(thread).get(@now.threads[thread].at) {
+    none | some(:begin_loop) => true
+    some(:begin_while(test)) => is_constant(test) and @value(thread, test) != 0
+    else => false
+  }
+}
+
+// Every state that some schedule leads to, nearest first, and the steps between them.
+pub data Futures { models: List<Model>, distances: List<Int>, steps: Graph }
+
+pub fn Model.futures(self) -> Futures {
+  var models: List<Model> = [self], distances: List<Int> = [0], steps = Graph()
+  var numbers = Map.of_pairs([(@now, 0)])
+  while steps.node_count < models.size {
+    from = steps.node_count
+    for thread in models[from].ready() {
+      var next = copy models[from]
+      next.step(thread)
+      number = numbers.get_or_insert(next.now, models.size)
+      steps.add(number)
+      if number == models.size {
+        models.push(next)
+        distances.push(distances[from] + 1)
+      }
+    }
+
+    steps.end_node()
+  }
+
+  Futures { models, distances, steps }
+}
+
+// For each state, the threads that no schedule from there lets get on.
+pub fn Futures.stuck_threads(self) -> List<List<Int>> {
+  threads = @models[0].all_threads()
+  has_hope = threads.map(thread => @steps.ancestors(@models.map(model => model.gets_on(thread))))
+  List.filled_by(@models.size, at => threads.filter(thread => not has_hope[thread][at]))
+}
+
+// From every state that can still be reached, some schedule leads back to this one.
+pub fn Futures.is_settled(self, at: Int) -> Bool {
+  leads_back = @steps.ancestors(List.filled_by(@models.size, other => other == at))
+  @steps.reachable([at]).all(other => leads_back[other])
+}
+
 pub type Finding =
   | breaks(fewest_steps: Int)
+  | stuck(fewest_steps: Int)
   | safe(states: Int, can_finish: Bool)
   | too_large(safe_steps: Int)
 
@@ -272,6 +331,11 @@ pub fn Model.explore(self, max_states: Int) -> Finding {
 
     round = later
     steps += 1
+  }
+
+  futures = @futures()
+  for at, stuck in futures.stuck_threads() {
+    if not stuck.is_empty() and futures.is_settled(at) { return :stuck(futures.distances[at]) }
   }
 
   :safe(seen.size, can_finish)
