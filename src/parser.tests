@@ -68,3 +68,21 @@ test "comments and line endings change no statement, and no line number" (styles
 
   expect parse(source) == parse(lines.join("\n"))
 }
+
+fn has_endless_turns(statement: Str) -> Bool {
+  program = parse("const N = 2 var x thread t \{ var y; {statement} }")
+  program.bodies[0].code.any(each => each.begins_endless_turn)
+}
+
+test has_endless_turns {
+  `loop {}`            => true
+  `while true {}`      => true
+  `while N - 1 > 0 {}` => true
+  `while false {}`     => false
+  `while 1 / 0 {}`     => false
+  `while true or x {}` => false
+  `while y == 0 {}`    => false
+  `while me == 0 {}`   => false
+  `repeat N {}`        => false
+  `if true {}`         => false
+}

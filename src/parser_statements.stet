@@ -132,6 +132,11 @@ fn Parser.if_statement(edit self) {
   for exit in exits { @land_here(exit) }
 }
 
+// A test that can't be worked out is left to fail when it's run.
+fn always_passes(test: Expr) -> Bool {
+  test.variables().is_empty() and (test.is_true(Memory { shared: [], local: [] }) catch _ { false })
+}
+
 // Even `loop` has a test at its top, so that every turn of an empty loop takes a step.
 fn Parser.loop_statement(edit self, start: Size) {
   action: Action = match @tokens.next().text {
@@ -141,7 +146,9 @@ fn Parser.loop_statement(edit self, start: Size) {
   }
 
   top = @here()
+  is_endless = action is :branch(test, _) and always_passes(test)
   @emit(action, start)
+  @current_body().code[top].begins_endless_turn = is_endless
   @block()
   @emit(:jump(top), @tokens.at - 1)
   @land_here(top)

@@ -22,8 +22,12 @@ pub type Action =
 
 pub data Source { line: Int, text: Text }
 
-// `inside` has the monitors whose blocks surround the statement.
-pub data Statement { action: Action, source: Source, inside: List<Size> }
+pub data Statement {
+  action: Action,
+  source: Source,
+  inside: List<Size>,                 // The monitors whose blocks surround the statement.
+  begins_endless_turn: Bool = false,  // It's the test of an endless loop, and it always passes.
+}
 
 // The threads of an array share one body. Local variable 0 is `me`.
 pub data Body { code: List<Statement>, local_count: Size } where is_well_nested(code)
