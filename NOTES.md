@@ -1,11 +1,6 @@
 # Notes
 
 ## Open questions about the spec
-- **Is a program that can get stuck spinning "safe"?** Here it is, with exit code 0, since the spec
-  declares deadlock only when no thread can move. That covers two threads that each raise a flag and
-  spin on the other's, a program that finishes under hoare but spins forever under mesa, and
-  philosophers that are all blocked while one more thread loops. The only hint is a note if no
-  schedule at all finishes. `compare` could instead report a state from which none finishes.
 - **What does "ready" promise a signaled waiter?** Nothing here: under Mesa's rule it has to enter
   again in a step of its own, so any thread may get in first, even the signaler.
 - **What happens to a signaler that hands the monitor over?** It waits in an urgent queue, which is
@@ -24,6 +19,8 @@
 6. The same program, rule and schedule or seed always give the same run.
 7. A program is never called correct if some schedule breaks it, and a schedule that's said to
    break it does.
+8. A program is never called safe if some schedule leaves a thread stuck, as README.md defines it.
+9. After a schedule that's said to leave threads stuck, no schedule lets a listed thread get on.
 
 ## Other rules that a user would notice
 - An `up` gives its unit straight to the first waiter, so a later `down` can't take it.
@@ -31,11 +28,15 @@
 - Blocks of different monitors may nest, and a `wait` gives up only its condition's monitor.
   Entering a monitor from inside its own block is refused.
 - All the reads in one statement happen in the same step.
-- A thread that spins can move, so there's no deadlock while one does. `compare` says so if no
-  schedule finishes.
+- `compare` reports a failure or a deadlock even if getting stuck takes fewer steps. Of a safe
+  program, it says so if no schedule finishes.
+- Every stuck thread is listed, and no other, in the order declared. One that's blocked where the
+  schedule ends says what it waits for, and any other says `spins`.
+- A `while` whose test is constant and false begins no turn, so a thread doesn't get on there.
 - A run ends at its first failure, even if the schedule goes on. A chosen thread that's blocked or
   finished ends it with exit code 2.
-- A schedule that `compare` prints is as short as any that fails. A seed's run may be longer.
+- A schedule that `compare` prints for a failure is as short as any that fails. A seed's run may be
+  longer.
 - When the states don't fit, `compare` tries seeds for 5,000 steps each, and then follows seeds to
   their ends. Each round takes about as many steps as there was room for states.
 - A line ends at LF, CR LF or a CR alone.

@@ -3,7 +3,7 @@ import shlex
 import ./monitor { Rule }
 import ./program { Program }
 import ./runner { Plan }
-import ./search { Verdict }
+import ./search { Grade, Verdict }
 import ./trace
 
 // Linux refuses an argument of 128 KB. This leaves room for a user to add options.
@@ -12,14 +12,14 @@ const max_command_bytes = 100_000
 // What the command line asked for.
 pub data Request { file: List<u8>, megabytes: Int }
 
-pub table conclusion(hoare: Verdict, mesa: Verdict) -> Str {
-  :safe(_, _)   | :safe(_, _)   => "The program is safe under both rules."
-  :safe(_, _)   | :broken(_)    => "The program relies on a signal handing the monitor over at once."
-  :broken(_)    | :safe(_, _)   => "The program relies on the signaler keeping the monitor."
-  :broken(_)    | :broken(_)    => "The program is broken under both rules."
-  :broken(_)    | :undecided(_) => "The program is broken under hoare, and may be under mesa."
-  :undecided(_) | :broken(_)    => "The program is broken under mesa, and may be under hoare."
-  _             | _             => "No failure was found, but some schedules weren't tried. Raise --memory to try more."
+pub table conclusion(hoare: Grade, mesa: Grade) -> Str {
+  :safe      | :safe      => "The program is safe under both rules."
+  :safe      | :broken    => "The program relies on a signal handing the monitor over at once."
+  :broken    | :safe      => "The program relies on the signaler keeping the monitor."
+  :broken    | :broken    => "The program is broken under both rules."
+  :broken    | :undecided => "The program is broken under hoare, and may be under mesa."
+  :undecided | :broken    => "The program is broken under mesa, and may be under hoare."
+  _          | _          => "No failure was found, but some schedules weren't tried. Raise --memory to try more."
 }
 
 // A file's name as one word for a shell, which is safe to print on one line.
@@ -65,6 +65,11 @@ pub fn finding(request: Request, program: Program, rule: Rule, verdict: Verdict)
       if outcome.ending is not (:deadlocked | :failed(_)) { panic("a failure can be replayed") }
       command = replay_command(request, program, rule, plan)
       "{trace.ending(program, outcome)}To watch it: {command}"
+    }
+    :stuck(plan, threads) => {
+      outcome = runner.run_unwatched(program, rule, plan)
+      command = replay_command(request, program, rule, plan)
+      "{trace.stuck_ending(program, outcome, threads)}To watch it: {command}"
     }
     :undecided(states) => {
       seeds = search.seed_count(states).with_noun("seed", "seeds")

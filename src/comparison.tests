@@ -1,11 +1,12 @@
 import ./parser
 import ./schedule
 
-const verdicts: List<Verdict> = [:safe(1, true), :broken(Plan {}), :undecided(1)]
 const request = Request { file: copy "p".bytes, megabytes: 1 }
 
 test "the conclusion says no more than was found under each rule" {
-  expect verdicts.flat_map(hoare => verdicts.map(mesa => "{conclusion(hoare, mesa)}")) == [
+  bad: Verdict = each(:broken(Plan {}), :stuck(Plan {}, [0]))
+  grades = [:safe(1, true), bad, :undecided(1)].map(verdict => verdict.grade())
+  expect grades.flat_map(hoare => grades.map(mesa => "{conclusion(hoare, mesa)}")) == [
     "The program is safe under both rules.",
     "The program relies on a signal handing the monitor over at once.",
     "No failure was found, but some schedules weren't tried. Raise --memory to try more.",

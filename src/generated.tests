@@ -125,7 +125,7 @@ test "the search agrees with the model on a random program" (program: Int, rule:
 
 // The generator could drift until all that it writes fails at once, and the search met no loop.
 test "random programs end in every way" {
-  findings = List.filled_by(200, seed => compare_searches(random_teams(seed, 2), :mesa, 1000))
+  findings = List.filled_by(400, seed => compare_searches(random_teams(seed, 2), :mesa, 1000))
   expect findings.count(it => it is :breaks(steps) and steps > 5) >= 5
   expect findings.count(it => it is :stuck(steps) and steps > 5) >= 5
   expect findings.count(it => it is :safe(states, true) and states > 50) >= 5

@@ -72,6 +72,11 @@ pub fn State.is_finished(self, program: Program, thread: Int) -> Bool {
   @threads[thread].at >= program.body_of(thread).code.size
 }
 
+// Whether a thread has finished, or its next step begins a turn of an endless loop.
+pub fn State.gets_on(self, program: Program, thread: Int) -> Bool {
+  @is_finished(program, thread) or @statement_of(program, thread).begins_endless_turn
+}
+
 spec fn State.is_in_a_queue(self, thread: Int) -> Bool {
   @semaphores.any(semaphore => semaphore.queue.has(thread))
     or @monitors.any(monitor => monitor.blocks(thread))

@@ -6,9 +6,9 @@ import ./comparison
 import ./monitor { Rule }
 import ./parser
 import ./program { Program }
-import ./runner { Ending, Plan }
+import ./runner { Ending, Outcome, Plan }
 import ./schedule
-import ./search { Verdict }
+import ./search { Grade }
 import ./trace
 
 // Runs threads that use semaphores and monitors, under Hoare's or Mesa's rule for a signal.
@@ -75,6 +75,17 @@ fn plan_for(program: Program, options: RunOptions) -> Plan {
   Plan { chosen, seed: options.seed, max_steps: options.steps }
 }
 
+// Prints all of a run but its ending.
+fn watch(program: Program, rule: Rule, plan: Plan, print: fn([u8]) fails io.Error) -> Outcome {
+  seeded = if plan.seed is some(seed) { " The seed is {seed}." } else { "" }
+  print("Under {rule.name}, {rule.meaning}.{seeded}\n\n")
+  print(trace.start(program, rule))
+  outcome =
+    runner.run(program, rule, plan, (step, state) => print(trace.step(program, step, state)))
+  print("\n")
+  outcome
+}
+
 fn run(
   program: Program,
   rule: Rule,
@@ -82,24 +93,19 @@ fn run(
   quiet: Bool,
   print: fn([u8]) fails io.Error,
 ) -> Exit {
-  if not quiet {
-    seeded = if plan.seed is some(seed) { " The seed is {seed}." } else { "" }
-    print("Under {rule.name}, {rule.meaning}.{seeded}\n\n")
-    print(trace.start(program, rule))
+  outcome = if quiet {
+    runner.run_unwatched(program, rule, plan)
+  } else {
+    watch(program, rule, plan, print)
   }
 
-  outcome = runner.run(program, rule, plan, (step, state) => {
-    if not quiet { print(trace.step(program, step, state)) }
-  })
-
-  if not quiet { print("\n") }
   print(trace.ending(program, outcome))
   exit_for(outcome.ending)
 }
 
-fn exit_for_verdicts(verdicts: [Verdict]) -> Exit {
-  if verdicts.any(verdict => verdict is :broken(_)) { return :found_bug }
-  if verdicts.any(verdict => verdict is :undecided(_)) { :undecided } else { :all_well }
+fn exit_for_grades(grades: [Grade]) -> Exit {
+  if grades.has(:broken) { return :found_bug }
+  if grades.has(:undecided) { :undecided } else { :all_well }
 }
 
 fn compare(file: cli.File, options: CompareOptions, print: fn([u8]) fails io.Error) -> Exit {
@@ -108,19 +114,24 @@ fn compare(file: cli.File, options: CompareOptions, print: fn([u8]) fails io.Err
   max_bytes = request.megabytes * 1_000_000
   if options.watch is some(rule) {
     verdict = search.search(program, rule, max_bytes)
-    if verdict is :broken(plan) { return run(program, rule, plan, quiet: false, print) }
-    print(comparison.finding(request, program, rule, verdict))
-    return exit_for_verdicts([verdict])
+    print(match verdict {
+      :broken(plan) => trace.ending(program, watch(program, rule, plan, print))
+      :stuck(plan, threads) =>
+        trace.stuck_ending(program, watch(program, rule, plan, print), threads)
+      :safe(_, _) | :undecided(_) => comparison.finding(request, program, rule, verdict)
+    })
+
+    return exit_for_grades([verdict.grade()])
   }
 
-  verdicts = [Rule.hoare, :mesa].map(rule => {
+  grades = [Rule.hoare, :mesa].map(rule => {
     verdict = search.search(program, rule, max_bytes)
     print(comparison.finding(request, program, rule, verdict) + "\n")
-    verdict
+    verdict.grade()
   })
 
-  print("{comparison.conclusion(verdicts[0], verdicts[1])}\n")
-  exit_for_verdicts(verdicts)
+  print("{comparison.conclusion(grades[0], grades[1])}\n")
+  exit_for_grades(grades)
 }
 
 fn complain(exit: Exit, message: Str) -> u8 {

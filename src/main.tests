@@ -176,6 +176,7 @@ test "compare says which rule a program relies on" with scenarios {
     expect conclusion_on("buffer_semaphores.wake") == (0, "The program is safe under both rules.")
     expect conclusion_on("philosophers.wake") == (1, "The program is broken under both rules.")
     expect conclusion_on("lost_signal.wake") == (1, "The program is broken under both rules.")
+    expect conclusion_on("flags.wake") == (1, "The program is broken under both rules.")
     expect conclusion_on("p") == (1, "The program is broken under both rules.")
   })
 }
@@ -374,6 +375,20 @@ test "threads that only an unfair schedule starves aren't stuck" with scenarios 
     "",
     "The program is safe under both rules.",
   ])
+}
+
+// Long names make a long schedule out of a few steps.
+test "stuck threads can be watched however long their schedule is" with scenarios {
+  padding = "_".repeat(1700)
+  source = [
+    `semaphore ping = 1 semaphore pong = 0`,
+    "thread a{padding} \{ repeat 40 \{ down ping; up pong } }",
+    "thread b{padding} \{ repeat 40 \{ down pong; up ping } while me == 0 \{} }",
+  ]
+  with_program(lines(source), () => {
+    expect run_command("compare p").stdout.contains("wakeup compare p --memory 256 --watch mesa")
+    expect_replays("p")
+  })
 }
 
 test "a failure is reported even if getting stuck takes fewer steps" with scenarios {

@@ -1,5 +1,5 @@
 // Looks through every schedule of a program for one that breaks it.
-part proofs/search
+part search_stuck, proofs/search
 
 import bytes
 import ./machine { State }
@@ -8,7 +8,22 @@ import ./program { Program }
 import ./runner { Plan }
 import ./schedule { Schedule }
 
-pub type Verdict = safe(states: Size, can_finish: Bool) | broken(Plan) | undecided(states: Size)
+pub type Verdict =
+  | safe(states: Size, can_finish: Bool)
+  | broken(Plan)
+  | stuck(Plan, threads: List<Int>)
+  | undecided(states: Size)
+
+// What a verdict counts as, for the conclusion and the exit code.
+pub type Grade = safe | broken | undecided
+
+pub fn Verdict.grade(self) -> Grade {
+  match self {
+    :safe(_, _) => :safe
+    :broken(_) | :stuck(_, _) => :broken
+    :undecided(_) => :undecided
+  }
+}
 
 // About what a state takes in memory, besides its own bytes.
 const bytes_per_entry = 100
@@ -25,6 +40,14 @@ data Origin { from: Size, thread: Int }
 // The states that have been reached, in order, so this is also the search's queue. Whole states are
 // compared, and not hashes, so none is skipped by mistake.
 type Reached = Map<List<u8>, Origin?>
+
+fn state_at(reached: Reached, at: Size) -> State {
+  bytes.try_decode<State>(reached.key_at(at)) else panic("a state reads back")
+}
+
+fn ready_threads(program: Program, state: State) -> List<Int> {
+  if state.standing(program) is :running(threads) { threads } else { [] }
+}
 
 fn replay_of(reached: Reached, last: Origin?) -> Plan {
   var threads = List<Int>(), step = last
@@ -91,7 +114,7 @@ fn try_every_schedule(program: Program, rule: Rule, max_bytes: Int) -> Verdict {
     invariant lists(reached, states) and are_well(program, states)
     invariant every at in 0..from { is_explored(program, states[at], states) }
 
-    state = bytes.try_decode<State>(reached.key_at(from)) else panic("a state reads back")
+    state = state_at(reached, from)
     standing = state.standing(program)
     if standing is :finished { can_finish = true }
     ready: List<Int> = if standing is :running(threads) { threads } else { [] }
@@ -125,7 +148,8 @@ fn try_every_schedule(program: Program, rule: Rule, max_bytes: Int) -> Verdict {
     nothing_escapes(program, states, start, schedule)
   }
 
-  :safe(reached.size, can_finish)
+  stuck = first_stuck(program, reached) else return :safe(reached.size, can_finish)
+  :stuck(replay_of(reached, reached.value_at(stuck.at)), stuck.threads)
 }
 
 // Short runs come first, since their failures are easier to follow. But a `finally assert` can only

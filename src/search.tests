@@ -18,6 +18,40 @@ test breaking_schedule {
   `var x semaphore s = 1 thread t[2] { down s; x = x + 1; up s } finally assert x == 2` => none
 }
 
+fn stuck_on(source: Str) -> (Text, List<Int>)? {
+  :stuck(plan, threads) = verdict_on(source) else return none
+  (plan.chosen.written(parser.parse(source)), threads)
+}
+
+test stuck_on {
+  `var x thread t { while not x {} }`                              => ("", [0])
+  `var x thread t { while not x { repeat 2 {} if true {} } }`      => ("", [0])
+  `var x thread t { while not x { while false {} } }`              => ("", [0])
+  `var x thread t { while not x { loop {} } }`                     => none
+  `var x thread t { loop { if x { x = 0 } } }`                     => none
+  `var x thread t[2] { while me == 1 {} }`                         => ("t.0", [1])
+  `semaphore s = 0 thread a { down s } thread b { loop {} }`       => ("a", [0])
+  `semaphore s = 0 thread a { down s } thread b { up s; loop {} }` => none
+}
+
+test "a thread that's stuck from the start is only reported once the others have settled" {
+  expect stuck_on(`var x thread a { while not x {} } thread b { repeat 2 {} }`) == ("b:3", [0])
+}
+
+test "of two ways to get stuck, the shorter is reported, and a tie goes as for a deadlock" {
+  race = `var x thread a { x = 1 }`
+  expect stuck_on("{race} thread b \{ if not x \{ x = 2 } while x \{} }") == ("a,b", [1])
+
+  tie = `semaphore s = 1 thread t[2] { down s }`
+  expect breaking_schedule(tie) == "t.0,t.1"
+  expect stuck_on("{tie} thread clock \{ loop \{} }") == ("t.0,t.1", [1])
+}
+
+test "a search that's cut short never says that a thread is stuck" {
+  source = `var x thread a { while not x {} } thread b { repeat 50 {} }`
+  expect verdict_on(source) is :stuck(_, _) and verdict_on(source, 1000) is :undecided(_)
+}
+
 expect verdict_on(`thread t[2] { var x }`) is :safe(4, true)
 expect verdict_on(`semaphore s = 1 thread t[2] { loop { down s; up s } }`) is :safe(_, false)
 

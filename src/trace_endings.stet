@@ -28,11 +28,13 @@ fn waits(program: Program, state: State) -> Map<Int, Text> {
   reasons
 }
 
+fn held_up(program: Program, state: State, thread: Int, reason: Str) -> Text {
+  "{located(program, thread, state.statement_of(program, thread).source)}  -> {reason}"
+}
+
 fn deadlock(program: Program, state: State) -> List<Text> {
-  waits(program, state).entry_list().sorted_by(entry => entry.key).map(entry => {
-    source = state.statement_of(program, entry.key).source
-    "{located(program, entry.key, source)}  -> {entry.value}"
-  })
+  blocked = waits(program, state).entry_list().sorted_by(entry => entry.key)
+  blocked.map(entry => held_up(program, state, entry.key, entry.value))
 }
 
 fn failure_details(program: Program, state: State, failure: Failure) -> List<Text> {
@@ -57,10 +59,16 @@ fn final_values(program: Program, state: State) -> List<Text> {
   program.variables.map(slots => shown(slots, state.shared))
 }
 
+fn after_steps(outcome: Outcome) -> Text { "after {outcome.steps.with_noun("step", "steps")}" }
+
 // A headline, and then indented lines of detail.
+fn report(headline: Str, details: [Text]) -> Text {
+  "{headline}\n" + details.map(line => "  {line}\n").join("")
+}
+
 pub fn ending(program: Program, outcome: Outcome) -> Text {
   state = outcome.state
-  after = "after {outcome.steps.with_noun("step", "steps")}"
+  after = after_steps(outcome)
   (headline, details): (Text, List<Text>) = match outcome.ending {
     :finished => ("Finished {after}.", final_values(program, state))
     :deadlocked => ("Deadlock {after}: no thread can move.", deadlock(program, state))
@@ -77,5 +85,13 @@ pub fn ending(program: Program, outcome: Outcome) -> Text {
     }
   }
 
-  "{headline}\n" + details.map(line => "  {line}\n").join("")
+  report(headline, details)
+}
+
+// The ending of a run that leaves these threads stuck. Only the search can tell that it does.
+pub fn stuck_ending(program: Program, outcome: Outcome, threads: [Int]) -> Text {
+  reasons = waits(program, outcome.state)
+  report("Stuck for good {after_steps(outcome)}.", threads.map(thread => {
+    held_up(program, outcome.state, thread, reasons.get(thread) else "spins")
+  }))
 }

@@ -37,3 +37,11 @@ echo 'semaphore empty = 1 semaphore full = 0 finally assert false
   thread consumer { repeat 10000 { down full; up empty } }' > turns
 check 1 'broken under both rules' compare turns
 check 1 'Assertion failed after 60,002 steps' $(sed -n 's/^  To watch it: wakeup //p' out | head -n 1)
+
+# Looking for stuck threads needs no more --memory. These states only just fit in the default.
+echo 'thread t[3] { var n; loop { n = (n + 1) % 60 } }' > cycles
+check 0 'No schedule fails or deadlocks, in all 1,771,561 states.' compare cycles --watch mesa
+
+# This thread goes round 550,000 states, so a search that recursed would run out of stack.
+echo 'var stop thread t { var n; while not stop { n = (n + 1) % 275000 } }' > wheel
+check 1 'Stuck for good after 1 step.' compare wheel
