@@ -73,7 +73,13 @@ pub fn State.is_finished(self, program: Program, thread: Int) -> Bool {
 }
 
 // Whether a thread has finished, or its next step begins a turn of an endless loop.
+pub spec fn State.is_getting_on(self, program: Program, thread: Int) -> Bool {
+  @statement_at(program, thread)?.begins_endless_turn else true
+}
+
 pub fn State.gets_on(self, program: Program, thread: Int) -> Bool {
+  claim result == @is_getting_on(program, thread)
+
   @is_finished(program, thread) or @statement_of(program, thread).begins_endless_turn
 }
 

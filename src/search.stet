@@ -1,5 +1,5 @@
 // Looks through every schedule of a program for one that breaks it.
-part search_stuck, proofs/search
+part search_stuck, proofs/search, proofs/stuck
 
 import bytes
 import ./machine { State }
@@ -46,6 +46,8 @@ fn state_at(reached: Reached, at: Size) -> State {
 }
 
 fn ready_threads(program: Program, state: State) -> List<Int> {
+  claim every thread: Int { result.has(thread) == state.can_move(program, thread) }
+
   if state.standing(program) is :running(threads) { threads } else { [] }
 }
 
@@ -85,6 +87,35 @@ spec fn survives(program: Program, state: State, schedule: [Int]) -> Bool {
   after_step(program, state, thread) is some(next) and survives(program, next, schedule[1..])
 }
 
+// This is none if the thread can't move, or its step fails.
+spec fn successor(program: Program, state: State, thread: Int) -> State? {
+  if not 0 <= thread < state.threads.size { return none }
+  if not state.is_sound(program) or not state.can_move(program, thread) { return none }
+  after_step(program, state, thread)
+}
+
+// The state after these threads have moved in turn, up to the first that can't.
+spec fn after_schedule(program: Program, state: State, schedule: [Int]) -> State {
+  thread = schedule.first() else return state
+  next = successor(program, state, thread) else return state
+  after_schedule(program, next, schedule[1..])
+}
+
+// Unlike a List in code, this has no limit on its length.
+spec data AnySchedule { threads: List<Int> }
+
+spec fn is_stuck(program: Program, state: State, thread: Int) -> Bool {
+  opaque
+
+  every schedule: AnySchedule {
+    not after_schedule(program, state, schedule.threads).is_getting_on(program, thread)
+  }
+}
+
+spec fn has_none_stuck(program: Program, state: State) -> Bool {
+  every thread: Int { not is_stuck(program, state, thread) }
+}
+
 fn is_bad_ending(program: Program, state: State) -> Bool {
   claim result == ends_badly(program, state)
 
@@ -102,6 +133,12 @@ fn is_bad_ending(program: Program, state: State) -> Bool {
 fn try_every_schedule(program: Program, rule: Rule, max_bytes: Int) -> Verdict {
   claim if result is :safe(_, _) {
     every schedule: List<Int> { survives(program, State(program, rule), schedule) }
+  }
+
+  claim if result is :safe(_, _) {
+    every schedule: List<Int> {
+      has_none_stuck(program, after_schedule(program, State(program, rule), schedule))
+    }
   }
 
   start = State(program, rule)
@@ -148,7 +185,14 @@ fn try_every_schedule(program: Program, rule: Rule, max_bytes: Int) -> Verdict {
     nothing_escapes(program, states, start, schedule)
   }
 
-  stuck = first_stuck(program, reached) else return :safe(reached.size, can_finish)
+  stuck = first_stuck(program, reached, proof_only(states)) else {
+    prove every schedule: List<Int> { states.has(after_schedule(program, start, schedule)) } by {
+      stays_among(program, states, start, schedule)
+    }
+
+    return :safe(reached.size, can_finish)
+  }
+
   :stuck(replay_of(reached, reached.value_at(stuck.at)), stuck.threads)
 }
 
@@ -173,9 +217,15 @@ fn breaking_seed(program: Program, rule: Rule, states: Size) -> Int? {
 
 // A search that runs out of room has only seen short schedules, so some long ones are tried too.
 pub fn search(program: Program, rule: Rule, max_bytes: Int) -> Verdict {
-  // A program is never called safe if some schedule breaks it.
+  // A program is never called safe if some schedule breaks it, or leaves a thread stuck.
   claim if result is :safe(_, _) {
     every schedule: List<Int> { survives(program, State(program, rule), schedule) }
+  }
+
+  claim if result is :safe(_, _) {
+    every schedule: List<Int> {
+      has_none_stuck(program, after_schedule(program, State(program, rule), schedule))
+    }
   }
 
   verdict = try_every_schedule(program, rule, max_bytes)

@@ -17,6 +17,12 @@ type Walk {
 }
 
 fn Walk.visit(edit self, program: Program, at: Size, state: State) {
+  claim @visits == old @visits + [Visit { state: at, parent: old @current }]
+  claim @starts == old @starts + [@current] and @current == (old @visits).size
+  claim @last_got_on.size == (old @last_got_on).size and every thread, last in @last_got_on {
+    last == if state.is_getting_on(program, thread) { @current } else { (old @last_got_on)[thread] }
+  }
+
   place = @visits.size
   @visits.push(Visit { state: at, parent: @current })
   @starts.push(place)
@@ -30,6 +36,9 @@ fn Walk.last_start(self) -> Size { @starts[@starts.size - 1] }
 
 // A step back to an earlier visit makes one group of all those since.
 fn Walk.loop_back(edit self, place: Size) {
+  claim 0 < @starts.size <= (old @starts).size and @starts == (old @starts)[..@starts.size]
+  claim @last_start() <= place and every start in (old @starts)[@starts.size..] { start > place }
+
   while @last_start() > place { _ = @starts.pop() }
 }
 
@@ -46,12 +55,35 @@ fn Walk.stuck(self) -> Stuck {
 // Walks from `root` to a settled group. It's none if it comes to a group in which every thread gets
 // on, or to a state of an earlier walk. `places` has each state's place in the walk that visited
 // it.
-fn stuck_beyond(program: Program, reached: Reached, edit places: [Size?], root: Size) -> Stuck? {
+fn stuck_beyond(
+  program: Program,
+  reached: Reached,
+  states: ProofOnly<List<State>>,
+  edit places: [Size?],
+  root: Size,
+) -> Stuck? {
+  proved require lists(reached, states) and are_well(program, states)
+  proved require root < places.size == states.size
+  claim places[root] is not none
+  claim every at, place in old places { place is none or places[at] is not none }
+  claim if result is none and are_cleared(program, states, old places) {
+    are_cleared(program, states, places)
+  }
+
   var state = state_at(reached, root), ready = ready_threads(program, state)
-  var walk = Walk { last_got_on: List.filled(state.threads.size, -1) }
+  var walk = Walk { last_got_on: List.filled(program.threads.size, -1) }
   places[root] = 0
   walk.visit(program, root, state)
+  spec var seen: List<State> = [state]
   while walk.last_got_on.any(last => last < walk.last_start()) {
+    invariant walk.has_visited(seen, states) and walk.has_marked(places, old places)
+    invariant places[root] is not none
+    invariant state == seen[walk.current]
+    invariant every thread: Int { ready.has(thread) == state.can_move(program, thread) }
+    invariant walk.is_linked(program, seen)
+    invariant walk.knows_who_gets_on(program, seen)
+
+    spec before = walk
     untried = walk.visits[walk.current].next_thread
     thread = ready.first_where(each => each >= untried) else {
       walk.current = walk.visits[walk.current].parent
@@ -64,12 +96,18 @@ fn stuck_beyond(program: Program, reached: Reached, edit places: [Size?], root: 
     walk.visits[walk.current].next_thread = thread + 1
     next = after_step(program, state, thread) else panic("no step fails")
     at = reached.position(bytes.encode(next)) else panic("every state was reached")
+    prove bytes.try_decode<State>(bytes.encode(next)) == next
+    prove states[at] == next
+    proof stuck_stays_stuck(program, state, thread, next)
     if places[at] is some(place) {
       if walk.visits.get(place)?.state != at { return none }
       walk.loop_back(place)
+      proof loop_keeps_links(program, before, walk, seen, place)
     } else {
       places[at] = walk.visits.size
       walk.visit(program, at, next)
+      proof visit_keeps_links(program, before, walk, seen, next)
+      spec seen += [next]
       state = next
       ready = ready_threads(program, state)
     }
@@ -79,13 +117,22 @@ fn stuck_beyond(program: Program, reached: Reached, edit places: [Size?], root: 
 }
 
 // Of the settled states in which a thread is stuck, this is the one that was reached first.
-fn first_stuck(program: Program, reached: Reached) -> Stuck? {
+fn first_stuck(program: Program, reached: Reached, states: ProofOnly<List<State>>) -> Stuck? {
+  proved require lists(reached, states) and are_well(program, states)
+  claim if result is none {
+    every state in states { has_none_stuck(program, state) }
+  }
+
   var places: List<Size?> = List.filled(reached.size, none), first: Stuck? = none
 
   // Most steps lead to a later state, so in this order most walks end at once.
   for root in reverse 0..reached.size {
+    invariant places.size == states.size
+      and every at in root..places.size { places[at] is not none }
+    invariant first is not none or are_cleared(program, states, places)
+
     if places[root] is not none { continue }
-    stuck = stuck_beyond(program, reached, edit places, root) else continue
+    stuck = stuck_beyond(program, reached, states, edit places, root) else continue
     if first is some(earlier) and earlier.at < stuck.at { continue }
     first = stuck
   }

@@ -34,3 +34,13 @@ proof fn nothing_escapes(program: Program, states: [State], state: State, schedu
     nothing_escapes(program, states, next, schedule[1..])
   }
 }
+
+proof fn stays_among(program: Program, states: [State], state: State, schedule: [Int]) {
+  require states.has(state), every each in states { is_explored(program, each, states) }
+  claim states.has(after_schedule(program, state, schedule))
+
+  thread = schedule.first() else return
+  if successor(program, state, thread) is some(next) {
+    stays_among(program, states, next, schedule[1..])
+  }
+}
