@@ -116,9 +116,16 @@ pub fn State.standing(self, program: Program) -> Standing {
     every thread: Int { ready.has(thread) == @can_move(program, thread) }
   }
 
+  claim if result is :running(ready) { ready.is_sorted() }
+
   blocked = @blocked_threads()
   var ready = List<Int>(), is_any_unfinished = false
   for thread in 0..@threads.size {
+    invariant ready.is_sorted()
+    invariant every other: Int {
+      ready.has(other) == (other < thread and @can_move(program, other))
+    }
+
     if @is_finished(program, thread) { continue }
     is_any_unfinished = true
     if not blocked.has(thread) { ready.push(thread) }

@@ -47,6 +47,7 @@ fn state_at(reached: Reached, at: Size) -> State {
 
 fn ready_threads(program: Program, state: State) -> List<Int> {
   claim every thread: Int { result.has(thread) == state.can_move(program, thread) }
+  claim result.is_sorted()
 
   if state.standing(program) is :running(threads) { threads } else { [] }
 }
@@ -116,6 +117,12 @@ spec fn has_none_stuck(program: Program, state: State) -> Bool {
   every thread: Int { not is_stuck(program, state, thread) }
 }
 
+// Some thread is stuck, and these are all that are.
+spec fn are_just_the_stuck(program: Program, state: State, threads: [Int]) -> Bool {
+  not threads.is_empty()
+    and every thread: Int { threads.has(thread) == is_stuck(program, state, thread) }
+}
+
 fn is_bad_ending(program: Program, state: State) -> Bool {
   claim result == ends_badly(program, state)
 
@@ -139,6 +146,10 @@ fn try_every_schedule(program: Program, rule: Rule, max_bytes: Int) -> Verdict {
     every schedule: List<Int> {
       has_none_stuck(program, after_schedule(program, State(program, rule), schedule))
     }
+  }
+
+  claim if result is :stuck(plan, threads) {
+    are_just_the_stuck(program, runner.run_unwatched(program, rule, plan).state, threads)
   }
 
   start = State(program, rule)
@@ -193,7 +204,12 @@ fn try_every_schedule(program: Program, rule: Rule, max_bytes: Int) -> Verdict {
     return :safe(reached.size, can_finish)
   }
 
-  :stuck(replay_of(reached, reached.value_at(stuck.at)), stuck.threads)
+  plan = replay_of(reached, reached.value_at(stuck.at))
+  if runner.run_unwatched(program, rule, plan).state != state_at(reached, stuck.at) {
+    panic("a schedule leads to the state that it was found for")
+  }
+
+  :stuck(plan, stuck.threads)
 }
 
 // Short runs come first, since their failures are easier to follow. But a `finally assert` can only
@@ -226,6 +242,10 @@ pub fn search(program: Program, rule: Rule, max_bytes: Int) -> Verdict {
     every schedule: List<Int> {
       has_none_stuck(program, after_schedule(program, State(program, rule), schedule))
     }
+  }
+
+  claim if result is :stuck(plan, threads) {
+    are_just_the_stuck(program, runner.run_unwatched(program, rule, plan).state, threads)
   }
 
   verdict = try_every_schedule(program, rule, max_bytes)

@@ -47,6 +47,11 @@ data Stuck { at: Size, threads: List<Int> }
 
 // What's stuck if the last group has settled.
 fn Walk.stuck(self) -> Stuck {
+  claim any place in @last_start()..@visits.size { @visits[place].state == result.at }
+  claim every thread: Int {
+    result.threads.has(thread) == (@last_got_on.get(thread) is some(last) and last < @last_start())
+  }
+
   at = @visits[@last_start()..].map(visit => visit.state).min() else panic("a group has a state")
   threads = List.filled_by(@last_got_on.size, thread => thread)
   Stuck { at, threads: threads.filter(thread => @last_got_on[thread] < @last_start()) }
@@ -64,6 +69,10 @@ fn stuck_beyond(
 ) -> Stuck? {
   proved require lists(reached, states) and are_well(program, states)
   proved require root < places.size == states.size
+  claim if result is some(stuck) {
+    stuck.at < states.size and are_just_the_stuck(program, states[stuck.at], stuck.threads)
+  }
+
   claim places[root] is not none
   claim every at, place in old places { place is none or places[at] is not none }
   claim if result is none and are_cleared(program, states, old places) {
@@ -79,15 +88,21 @@ fn stuck_beyond(
     invariant walk.has_visited(seen, states) and walk.has_marked(places, old places)
     invariant places[root] is not none
     invariant state == seen[walk.current]
+    invariant ready.is_sorted()
     invariant every thread: Int { ready.has(thread) == state.can_move(program, thread) }
     invariant walk.is_linked(program, seen)
     invariant walk.knows_who_gets_on(program, seen)
+    invariant walk.skips_no_step(program, seen) and walk.has_no_way_back(program, seen)
 
     spec before = walk
     untried = walk.visits[walk.current].next_thread
     thread = ready.first_where(each => each >= untried) else {
       walk.current = walk.visits[walk.current].parent
-      if walk.current < walk.last_start() { return walk.stuck() }
+      if walk.current < walk.last_start() {
+        proof group_has_settled(program, walk, seen)
+        return walk.stuck()
+      }
+
       state = state_at(reached, walk.visits[walk.current].state)
       ready = ready_threads(program, state)
       continue
@@ -103,10 +118,12 @@ fn stuck_beyond(
       if walk.visits.get(place)?.state != at { return none }
       walk.loop_back(place)
       proof loop_keeps_links(program, before, walk, seen, place)
+      proof step_keeps_order(program, before, walk, seen, seen, thread, place)
     } else {
       places[at] = walk.visits.size
       walk.visit(program, at, next)
       proof visit_keeps_links(program, before, walk, seen, next)
+      proof step_keeps_order(program, before, walk, seen, seen + [next], thread, seen.size)
       spec seen += [next]
       state = next
       ready = ready_threads(program, state)
@@ -119,6 +136,10 @@ fn stuck_beyond(
 // Of the settled states in which a thread is stuck, this is the one that was reached first.
 fn first_stuck(program: Program, reached: Reached, states: ProofOnly<List<State>>) -> Stuck? {
   proved require lists(reached, states) and are_well(program, states)
+  claim if result is some(stuck) {
+    stuck.at < states.size and are_just_the_stuck(program, states[stuck.at], stuck.threads)
+  }
+
   claim if result is none {
     every state in states { has_none_stuck(program, state) }
   }
@@ -129,7 +150,11 @@ fn first_stuck(program: Program, reached: Reached, states: ProofOnly<List<State>
   for root in reverse 0..reached.size {
     invariant places.size == states.size
       and every at in root..places.size { places[at] is not none }
-    invariant first is not none or are_cleared(program, states, places)
+    invariant if first is some(stuck) {
+      stuck.at < states.size and are_just_the_stuck(program, states[stuck.at], stuck.threads)
+    } else {
+      are_cleared(program, states, places)
+    }
 
     if places[root] is not none { continue }
     stuck = stuck_beyond(program, reached, states, edit places, root) else continue

@@ -1,4 +1,5 @@
-// Why the walks miss no stuck thread. In each of these, `seen` has the state of each visit.
+// Why the walks miss no stuck thread, and make none up. In each of these, `seen` has the state of
+// each visit.
 part of search
 
 // All that the proofs need to know of a way from one state to another.
@@ -104,5 +105,126 @@ spec fn Walk.knows_who_gets_on(self, program: Program, seen: [State]) -> Bool {
     -1 <= last < seen.size
       and (last == -1 or seen[last].is_getting_on(program, thread))
       and every place in last + 1..seen.size { not seen[place].is_getting_on(program, thread) }
+  }
+}
+
+spec fn Walk.has_tried_all(self, program: Program, seen: [State], place: Int) -> Bool {
+  0 <= place < seen.size == @visits.size and every thread: Int {
+    if seen[place].can_move(program, thread) { thread < @visits[place].next_thread }
+  }
+}
+
+// Going back to a parent passes over only visits whose steps have all been tried.
+spec fn Walk.skips_no_step(self, program: Program, seen: [State]) -> Bool {
+  (every place in @current + 1..seen.size { @has_tried_all(program, seen, place) })
+    and every later, visit in @visits {
+      every place in visit.parent + 1..later { @has_tried_all(program, seen, place) }
+    }
+}
+
+// No step that has been tried leads to an earlier group, or out of the walk.
+spec fn Walk.has_no_way_back(self, program: Program, seen: [State]) -> Bool {
+  opaque
+
+  @visits.size == seen.size and every start in @starts {
+    every place in start..seen.size {
+      every thread in 0..@visits[place].next_thread {
+        if seen[place].can_move(program, thread) {
+          steps_into(program, seen[place], thread, seen[start..])
+        }
+      }
+    }
+  }
+}
+
+// `mover` has taken the current visit's next step, which led to the visit at `to`.
+proof fn step_keeps_order(
+  program: Program,
+  before: Walk,
+  walk: Walk,
+  seen: [State],
+  now: [State],
+  mover: Int,
+  to: Int,
+) {
+  require before.has_no_way_back(program, seen), seen.is_prefix_of(now)
+  require 0 <= before.current < seen.size, 0 <= to < now.size == walk.visits.size
+  require successor(program, seen[before.current], mover) == now[to]
+  require every thread in before.visits[before.current].next_thread..mover {
+    not seen[before.current].can_move(program, thread)
+  }
+
+  require every place, visit in walk.visits {
+    tried = before.visits.get(place)?.next_thread else 0
+    visit.next_thread == if place == before.current { mover + 1 } else { tried }
+  }
+
+  require every start in walk.starts {
+    start == seen.size or (before.starts.has(start) and start <= to)
+  }
+
+  claim walk.has_no_way_back(program, now)
+
+  prove every start in walk.starts {
+    every place in start..now.size {
+      every thread in 0..walk.visits[place].next_thread {
+        if now[place].can_move(program, thread) {
+          steps_into(program, now[place], thread, now[start..])
+        }
+      }
+    }
+  } by {
+    prove place < seen.size and now[place] == seen[place]
+    if place == before.current and thread == mover {
+      prove now[start..][to - start] == now[to]
+    } else {
+      prove steps_into(program, seen[place], thread, seen[start..])
+      prove now[start..] == seen[start..] + now[seen.size..]
+    }
+  }
+}
+
+proof fn group_has_settled(program: Program, walk: Walk, seen: [State]) {
+  require walk.is_linked(program, seen), walk.knows_who_gets_on(program, seen)
+  require walk.skips_no_step(program, seen), walk.has_no_way_back(program, seen)
+  require walk.starts.size > 0, walk.current < walk.starts[walk.starts.size - 1]
+
+  spec start = walk.starts[walk.starts.size - 1]
+  claim every place in start..seen.size {
+    every thread: Int {
+      is_stuck(program, seen[place], thread)
+        == (walk.last_got_on.get(thread) is some(last) and last < start)
+    }
+  }
+
+  spec group = seen[start..]
+  prove every place in start..seen.size { is_explored(program, seen[place], group) } by {
+    prove walk.has_tried_all(program, seen, place)
+  }
+
+  prove every state in group { is_explored(program, state, group) }
+  prove leads_to(program, seen[seen.size - 1], seen[start])
+  prove every thread, last in walk.last_got_on {
+    every place in start..seen.size { is_stuck(program, seen[place], thread) == (last < start) }
+  } by {
+    if last < start {
+      prove group[place - start] == seen[place]
+      never_gets_on(program, group, seen[place], thread)
+    } else {
+      prove leads_to(program, seen[place], seen[seen.size - 1])
+      prove leads_to(program, seen[start], seen[last])
+    }
+  }
+}
+
+proof fn never_gets_on(program: Program, group: [State], state: State, thread: Int) {
+  require group.has(state), every each in group { is_explored(program, each, group) }
+  require every each in group { not each.is_getting_on(program, thread) }
+  claim is_stuck(program, state, thread)
+
+  prove every schedule: AnySchedule {
+    not after_schedule(program, state, schedule.threads).is_getting_on(program, thread)
+  } by {
+    stays_among(program, group, state, schedule.threads)
   }
 }
