@@ -86,7 +86,6 @@ fn stuck_beyond(
   spec var seen: List<State> = [state]
   while walk.last_got_on.any(last => last < walk.last_start()) {
     invariant walk.has_visited(seen, states) and walk.has_marked(places, old places)
-    invariant places[root] is not none
     invariant state == seen[walk.current]
     invariant ready.is_sorted()
     invariant every thread: Int { ready.has(thread) == state.can_move(program, thread) }
@@ -111,7 +110,6 @@ fn stuck_beyond(
     walk.visits[walk.current].next_thread = thread + 1
     next = after_step(program, state, thread) else panic("no step fails")
     at = reached.position(bytes.encode(next)) else panic("every state was reached")
-    prove bytes.try_decode<State>(bytes.encode(next)) == next
     prove states[at] == next
     proof stuck_stays_stuck(program, state, thread, next)
     if places[at] is some(place) {
@@ -148,8 +146,6 @@ fn first_stuck(program: Program, reached: Reached, states: ProofOnly<List<State>
 
   // Most steps lead to a later state, so in this order most walks end at once.
   for root in reverse 0..reached.size {
-    invariant places.size == states.size
-      and every at in root..places.size { places[at] is not none }
     invariant if first is some(stuck) {
       stuck.at < states.size and are_just_the_stuck(program, states[stuck.at], stuck.threads)
     } else {

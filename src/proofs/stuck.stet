@@ -29,9 +29,6 @@ proof fn stuck_stays_stuck(program: Program, state: State, mover: Int, next: Sta
 proof fn getting_on_is_not_stuck(program: Program, state: State, thread: Int) {
   about is_stuck(program, state, thread)
   claim not (state.is_getting_on(program, thread) and is_stuck(program, state, thread))
-
-  spec empty = AnySchedule { threads: [] }
-  prove after_schedule(program, state, empty.threads) == state
 }
 
 // No thread is stuck in a state that a walk has visited.
@@ -78,11 +75,6 @@ proof fn visit_keeps_links(program: Program, before: Walk, walk: Walk, seen: [St
   require before.is_linked(program, seen), before.is_in_last_group(before.current, seen)
   require leads_to(program, seen[before.current], next), walk.starts == before.starts + [seen.size]
   claim walk.is_linked(program, seen + [next])
-
-  prove leads_to(program, seen[seen.size - 1], seen[before.starts[before.starts.size - 1]])
-  prove leads_to(program, seen[seen.size - 1], seen[before.current])
-  prove leads_to(program, seen[seen.size - 1], next)
-  prove every state in seen { leads_to(program, state, next) }
 }
 
 proof fn loop_keeps_links(program: Program, before: Walk, walk: Walk, seen: [State], place: Int) {
@@ -92,12 +84,7 @@ proof fn loop_keeps_links(program: Program, before: Walk, walk: Walk, seen: [Sta
   require leads_to(program, seen[before.current], seen[place])
   claim walk.is_linked(program, seen)
 
-  spec end = before.starts.get(walk.starts.size) else seen.size
-  prove leads_to(program, seen[seen.size - 1], seen[before.starts[before.starts.size - 1]])
   prove leads_to(program, seen[seen.size - 1], seen[before.current])
-  prove leads_to(program, seen[place], seen[end - 1])
-  prove leads_to(program, seen[end - 1], seen[walk.starts[walk.starts.size - 1]])
-  prove leads_to(program, seen[seen.size - 1], seen[walk.starts[walk.starts.size - 1]])
 }
 
 spec fn Walk.knows_who_gets_on(self, program: Program, seen: [State]) -> Bool {
@@ -175,11 +162,8 @@ proof fn step_keeps_order(
     }
   } by {
     prove place < seen.size and now[place] == seen[place]
-    if place == before.current and thread == mover {
-      prove now[start..][to - start] == now[to]
-    } else {
+    if place != before.current or thread != mover {
       prove steps_into(program, seen[place], thread, seen[start..])
-      prove now[start..] == seen[start..] + now[seen.size..]
     }
   }
 }
