@@ -57,9 +57,9 @@ fn Walk.stuck(self) -> Stuck {
   Stuck { at, threads: threads.filter(thread => @last_got_on[thread] < @last_start()) }
 }
 
-// Walks from `root` to a settled group. It's none if it comes to a group in which every thread gets
-// on, or to a state of an earlier walk. `places` has each state's place in the walk that visited
-// it.
+// Walks from `root` to a settled group. It stops early, with none, at a group in which every thread
+// gets on, or at a state of an earlier walk, as the walk then can't be in a settled group that
+// has a stuck thread. `places` has each state's position in the walk that visited it.
 fn stuck_beyond(
   program: Program,
   reached: Reached,
@@ -113,7 +113,8 @@ fn stuck_beyond(
     prove states[at] == next
     proof stuck_stays_stuck(program, state, thread, next)
     if places[at] is some(place) {
-      if walk.visits.get(place)?.state != at { return none }
+      is_from_earlier_walk = walk.visits.get(place)?.state != at
+      if is_from_earlier_walk { return none }
       walk.loop_back(place)
       proof loop_keeps_links(program, before, walk, seen, place)
       proof step_keeps_order(program, before, walk, seen, seen, thread, place)
