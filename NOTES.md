@@ -1,13 +1,7 @@
 # Notes
 
 ## Open questions about the spec
-- **What does "ready" promise a signaled waiter?** Nothing here: under Mesa's rule it has to enter
-  again in a step of its own, so any thread may get in first, even the signaler.
-- **What happens to a signaler that hands the monitor over?** It waits in an urgent queue, which is
-  served before the entry queue, as in Hoare's paper.
-- **Who is first in a queue?** Always the thread that has waited longest. There are no spurious
-  wake-ups. So a program that relies on either is called safe, though POSIX and Java promise
-  neither.
+None.
 
 ## Rules that must always hold
 1. At most one thread is active inside a monitor.
@@ -23,6 +17,11 @@
 9. After a schedule that's said to leave threads stuck, no schedule lets a listed thread get on.
 
 ## Other rules that a user would notice
+- Under mesa, a signaled waiter has to enter again in a step of its own, so any thread may get in
+  first, even the signaler.
+- Under hoare, a signaler waits in an urgent queue, which is served before the entry queue.
+- Queues are first come, first served, and there are no spurious wake-ups. So a program that relies
+  on either is called safe, though POSIX and Java promise neither.
 - An `up` gives its unit straight to the first waiter, so a later `down` can't take it.
 - Under hoare, a broadcast gives the monitor to each waiter in turn, ahead of the urgent queue.
 - Blocks of different monitors may nest, and a `wait` gives up only its condition's monitor.
