@@ -1,34 +1,51 @@
 # Notes
 
 ## Open questions about the spec
-None.
+- Should `assumptions` say "It relies on …" when the setting that it's compared with is undecided,
+  as when mesa is broken and hoare is undecided? It does, since the ticket's table asks only which
+  settings are broken, and "Some schedules weren't tried" follows. `compare` says "may be" there.
+- What should `boss@t.2` say if `boss` is blocked or has finished? It has no step to take, so the
+  run says why, as it does for a plain `boss`, and not that it "can't wake t.2". Both exit with 2.
 
 ## Rules that must always hold
-1. At most one thread is active inside a monitor.
+1. At most one thread is active inside a monitor, with any options.
 2. A signal with no waiter is lost. With one, it hands the monitor over at once or only makes the
    waiter ready, as the chosen rule says.
 3. A semaphore keeps its exact count: no `up` is lost, and no thread gets through without one.
 4. No thread vanishes from a queue, or waits for a monitor or a semaphore that's free.
-5. Deadlock is declared exactly when unfinished threads remain and none can move.
-6. The same program, rule and schedule or seed always give the same run.
+5. Deadlock is declared exactly when unfinished threads remain and none can move. A waiter that
+   could only wake with no signal doesn't count as able to move.
+6. The same program, rule, options and schedule or seed always give the same run.
 7. A program is never called correct if some schedule breaks it, and a schedule that's said to
-   break it does.
+   break it does. The command that's printed replays it, with its options.
 8. A program is never called safe if some schedule leaves a thread stuck, as README.md defines it.
-9. After a schedule that's said to leave threads stuck, no schedule lets a listed thread get on.
+9. After a schedule that's said to leave threads stuck, no steps that need no option let a listed
+   thread get on.
+10. Luck is never counted on. `--any-waiter` and `--spurious` let more states be reached, but whether
+    one is a deadlock, is settled or has a stuck thread is judged only by steps that need no option.
+11. A program that's broken or stuck without an option is never called safe with it.
 
 ## Other rules that a user would notice
 - Under mesa, a signaled waiter has to enter again in a step of its own, so any thread may get in
   first, even the signaler.
 - Under hoare, a signaler waits in an urgent queue, which is served before the entry queue.
-- Queues are first come, first served, and there are no spurious wake-ups. So a program that relies
-  on either is called safe, though POSIX and Java promise neither.
+- Queues are first come, first served. `--any-waiter` changes that only for a `signal`, and the
+  waiters that it passes over keep their order.
+- With `--spurious`, a waiter that wakes with no signal leaves its queue and enters like a newcomer,
+  in one step that never fails. While it waits, it isn't listed as ready.
+- `boss@t.2` may name the longest waiter, but a printed schedule has `@` only where the longest is
+  passed over. `@` with any count, even 1, is bad input. A `signal` whose index is bad wakes nobody,
+  so with `@` it "can't wake".
+- Of two schedules that are as short, `compare` tries the thread that moved last, and then the others
+  in the order declared, with waiters that may wake among them. A signal's waiters are tried longest
+  first.
 - An `up` gives its unit straight to the first waiter, so a later `down` can't take it.
 - Under hoare, a broadcast gives the monitor to each waiter in turn, ahead of the urgent queue.
 - Blocks of different monitors may nest, and a `wait` gives up only its condition's monitor.
   Entering a monitor from inside its own block is refused.
 - All the reads in one statement happen in the same step.
 - `compare` reports a failure or a deadlock even if getting stuck takes fewer steps. Of a safe
-  program, it says so if no schedule finishes.
+  program, it says so if no schedule finishes, not even one that uses the options.
 - Every stuck thread is listed, and no other, in the order declared. One that's blocked where the
   schedule ends says what it waits for, and any other says `spins`.
 - A `while` whose test is constant and false begins no turn, so a thread doesn't get on there.
