@@ -9,6 +9,7 @@ import ./program { Program }
 import ./runner { Plan }
 import ./schedule
 import ./search
+import ./setting { Setting }
 
 // The machine keeps `me`, and then each variable and count of turns in the order of their lines.
 fn locals_in(model: Model, number: Int) -> List<Int> {
@@ -40,10 +41,11 @@ fn expect_same(state: State, model: Model) {
 }
 
 // Compares every step of one seeded run.
-pub fn follow(teams: [Team], rule: Rule, seed: Int) {
+pub fn follow(teams: [Team], setting: Setting, seed: Int) {
   program = parser.parse(source_of(teams))
-  var model = model_of(teams, rule)
-  outcome = runner.run(program, rule, Plan { seed, max_steps: 200 }, (step, state) => {
+  var model = model_of(teams, setting)
+  outcome = runner.run(program, setting, Plan { seed, max_steps: 200 }, (step, state) => {
+    expect model.movers().has(step.thread) and not model.is_deadlocked()
     model.step(step.thread)
     expect not model.now.has_failed
     expect_same(state, model)
@@ -81,14 +83,14 @@ fn expect_stuck(report: Str, program: Program, take model: Model, fewest_steps: 
 // reached as many states, so a step that it skips shows even in a program with no bug.
 pub fn compare_searches(teams: [Team], rule: Rule, max_states: Int) -> Finding {
   program = parser.parse(source_of(teams))
-  finding = model_of(teams, rule).explore(max_states)
+  finding = model_of(teams, Setting { rule }).explore(max_states)
 
   // No state takes under 100 bytes, and a program that's too large may have endless states.
   max_bytes = if finding is :too_large(_) { 100 * max_states } else { 100_000_000 }
   verdict = search.search(program, rule, max_bytes)
   var steps: Int? = none
   if verdict is :broken(plan) {
-    outcome = runner.run_unwatched(program, rule, plan)
+    outcome = runner.run_unwatched(program, Setting { rule }, plan)
     expect outcome.ending is :deadlocked | :failed(_)
     steps = outcome.steps
   }
@@ -97,7 +99,7 @@ pub fn compare_searches(teams: [Team], rule: Rule, max_states: Int) -> Finding {
     :breaks(fewest_steps) => expect steps == fewest_steps
     :stuck(fewest_steps) => {
       report = comparison.finding(Request { file: [], megabytes: 1 }, program, rule, verdict)
-      expect_stuck(report, program, model_of(teams, rule), fewest_steps)
+      expect_stuck(report, program, model_of(teams, Setting { rule }), fewest_steps)
     }
     :safe(states, can_finish) => expect verdict == :safe(states, can_finish)
     :too_large(safe_steps) => expect verdict is :undecided(_) or (steps else 0) > safe_steps
@@ -151,15 +153,15 @@ fn thread_for(wishes: [Wish]) -> Team {
   Team { ops }
 }
 
-test "every step agrees with the model" (threads: [Wishes; 4], rule: Rule, seed: Int) {
-  follow(threads.map(wishes => thread_for(wishes)), rule, seed)
+test "every step agrees with the model" (threads: [Wishes; 4], setting: Setting, seed: Int) {
+  follow(threads.map(wishes => thread_for(wishes)), setting, seed)
 }
 
 // Generated programs seldom have several waiters on one condition.
-test "a crowded condition agrees with the model" (rule: Rule, seed: Int) {
+test "a crowded condition agrees with the model" (setting: Setting, seed: Int) {
   waiter = thread_for([:wait(0), :signal(0), :count])
   waker = thread_for([:broadcast(0), :door(0), :signal(0), :door(0), :broadcast(0)])
-  follow([waiter, waiter, waiter, waker, waker], rule, seed)
+  follow([waiter, waiter, waiter, waker, waker], setting, seed)
 }
 
 test "the search breaks what the model can, in as few steps" (threads: [Wishes; 3], rule: Rule) {
@@ -167,7 +169,7 @@ test "the search breaks what the model can, in as few steps" (threads: [Wishes; 
   expect finding is :breaks(_) | :safe(_, true)
 }
 
-test "the model takes each kind of block as the machine does" (rule: Rule, seed: Int) {
+test "the model takes each kind of block as the machine does" (setting: Setting, seed: Int) {
   mine = Value.of(:local(0))
   ops: List<Op> = [
     :declare(0, :me),
@@ -188,6 +190,6 @@ test "the model takes each kind of block as the machine does" (rule: Rule, seed:
     :end,
   ]
 
-  follow([Team { ops, size: 2 }], rule, seed)
-  expect compare_searches([Team { ops, size: 2 }], rule, 1000) is :safe(_, false)
+  follow([Team { ops, size: 2 }], setting, seed)
+  expect compare_searches([Team { ops, size: 2 }], setting.rule, 1000) is :safe(_, false)
 }

@@ -4,6 +4,7 @@ import ./monitor { Rule }
 import ./program { Program }
 import ./runner { Plan }
 import ./search { Grade, Verdict }
+import ./setting { Setting }
 import ./trace
 
 // Linux refuses an argument of 128 KB. This leaves room for a user to add options.
@@ -61,13 +62,13 @@ pub fn finding(request: Request, program: Program, rule: Rule, verdict: Verdict)
       "No schedule fails or deadlocks, in all {counted(states)}.{note}"
     }
     :broken(plan) => {
-      outcome = runner.run_unwatched(program, rule, plan)
+      outcome = runner.run_unwatched(program, Setting { rule }, plan)
       if outcome.ending is not (:deadlocked | :failed(_)) { panic("a failure can be replayed") }
       command = replay_command(request, program, rule, plan)
       "{trace.ending(program, outcome)}To watch it: {command}"
     }
     :stuck(plan, threads) => {
-      outcome = runner.run_unwatched(program, rule, plan)
+      outcome = runner.run_unwatched(program, Setting { rule }, plan)
       command = replay_command(request, program, rule, plan)
       "{trace.stuck_ending(program, outcome, threads)}To watch it: {command}"
     }

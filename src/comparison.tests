@@ -56,7 +56,7 @@ test "no run fails that an undecided finding says was tried" (turns: Turns, max_
   seeds = number_of("seed", text) else panic("it says how many seeds were tried")
   for seed in 1..=seeds {
     plan = Plan { seed, max_steps: number_of("step", text) }
-    expect runner.run_unwatched(program, :mesa, plan).ending is :out_of_steps
+    expect runner.run_unwatched(program, Setting { rule: :mesa }, plan).ending is :out_of_steps
   }
 }
 

@@ -3,6 +3,7 @@ import random
 import ./agreement { compare_searches, follow }
 import ./model_programs { Name, Op, Team, Value }
 import ./monitor { Rule }
+import ./setting { Setting }
 
 // Writes one thread. Variables stay below 3, so most programs have few states and many have no bug.
 type Author {
@@ -115,8 +116,12 @@ fn random_teams(seed: Int, thread_count: Int) -> List<Team> {
   teams
 }
 
-test "every step of a random program agrees with the model" (program: Int, rule: Rule, seed: Int) {
-  follow(random_teams(program, 4), rule, seed)
+test "every step of a random program agrees with the model" (
+  program: Int,
+  setting: Setting,
+  seed: Int,
+) {
+  follow(random_teams(program, 4), setting, seed)
 }
 
 test "the search agrees with the model on a random program" (program: Int, rule: Rule) {
@@ -225,10 +230,10 @@ fn Buffer.teams(self) -> List<Team> {
 
 test "every step of a bounded buffer agrees with the model" (
   buffer: Buffer,
-  rule: Rule,
+  setting: Setting,
   seed: Int,
 ) {
-  follow(buffer.teams(), rule, seed)
+  follow(buffer.teams(), setting, seed)
 }
 
 test "the search agrees with the model, and with the textbooks, on every bounded buffer" {

@@ -6,6 +6,7 @@ import ./expression { Expr, Fault, Memory, Reference, Slots, Variable }
 import ./monitor { Monitor, Rule }
 import ./program { Action, Assertion, Program, Source, Statement, inside_at, is_well_nested_at }
 import ./semaphore { Semaphore }
+import ./setting { Setting }
 
 pub data Write { slot: Size, value: Int }
 
@@ -39,6 +40,7 @@ pub type Event =
   | went_up(Slots, slot: Size, woken: Int?)
   | entered(monitor: Size, got_in: Bool)
   | entered_again(monitor: Size, got_in: Bool)
+  | woke_spuriously(monitor: Size, got_in: Bool)
   | left(monitor: Size)
   | waited(monitor: Size)
   | signaled(monitor: Size, woken: List<Int>)
@@ -88,6 +90,7 @@ spec fn State.is_in_a_queue(self, thread: Int) -> Bool {
     or @monitors.any(monitor => monitor.blocks(thread))
 }
 
+// Whether a thread can take a step that needs no option. Nothing else averts a deadlock.
 pub spec fn State.can_move(self, program: Program, thread: Int) -> Bool {
   @statement_at(program, thread) is not none and not @is_in_a_queue(thread)
 }
@@ -133,6 +136,24 @@ pub fn State.standing(self, program: Program) -> Standing {
 
   if not ready.is_empty() { return :running(ready) }
   if is_any_unfinished { :deadlocked } else { :finished }
+}
+
+pub spec fn State.is_waiting(self, thread: Int) -> Bool {
+  @monitors.any(monitor => monitor.has_waiter(thread))
+}
+
+// The threads that may be chosen for a step, in the order declared.
+pub fn State.movers(self, setting: Setting, take ready: List<Int>) -> List<Int> {
+  claim every thread: Int {
+    result.has(thread) == ((old ready).has(thread) or (setting.spurious and @is_waiting(thread)))
+  }
+
+  if not setting.spurious { return ready }
+  for monitor in @monitors {
+    for queue in monitor.conditions { ready.extend(queue) }
+  }
+
+  ready.sorted()
 }
 
 pub fn State.statement_of(self, program: Program, thread: Int) -> read Statement {
@@ -288,9 +309,9 @@ fn blaming<T>(source: Source, thread: Int?, work: fn() -> T fails Assertion | Fa
   }
 }
 
-// Moves a thread that's ready.
+// Moves a thread that's ready, or wakes one that waits on a condition.
 pub fn State.step(edit self, program: Program, thread: Int) -> Event {
-  proved require @is_sound(program) and @can_move(program, thread)
+  proved require @is_sound(program) and (@can_move(program, thread) or @is_waiting(thread))
   claim fails == (old self).goes_wrong(program, thread)
   claim if fails { self == old self }
   claim if succeeds { @is_after_step(old self, program, thread) }
@@ -302,6 +323,12 @@ pub fn State.step(edit self, program: Program, thread: Int) -> Event {
     got_in = @monitors[monitor].enter_again(thread)
     if got_in { @move_on(program, thread) }
     return :entered_again(monitor, got_in)
+  }
+
+  if statement.action is :wait(monitor, _) and @monitors[monitor].condition_of(thread) is not none {
+    got_in = @monitors[monitor].wake_spuriously(thread)
+    if got_in { @move_on(program, thread) }
+    return :woke_spuriously(monitor, got_in)
   }
 
   if statement.inside.any(monitor => @monitors[monitor].occupant != thread) {

@@ -118,3 +118,13 @@ test "a wait gives up only its own monitor" {
   ].join("\n")
   expect standing_after(source, [0, 0, 0, 1], each(Rule.all)) == :deadlocked
 }
+
+test "a waiter wakes from the queue that it joined, whatever its index is now" {
+  source = [
+    `var i monitor m { var woke; condition c[2] }`,
+    `thread a { enter m { wait c[i]; woke = true } }`,
+    "thread b \{ i = {each(1, 7)} }",
+  ].join("\n")
+  state = run_to_end(source, [0, 0, 1, 0], each(Rule.all))
+  expect state.shared[1] == 1 and state.monitors[0].conditions.all(queue => queue.is_empty())
+}

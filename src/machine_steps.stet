@@ -73,6 +73,7 @@ spec fn State.monitors_follow(self, before: State, thread: Int, action: Action) 
   keeps_its_threads(now, was, thread, action) and match action {
     :enter(_) => now.is_after_enter(was, thread)
     :wait(_, _) if was.signaled.has(thread) => now.is_after_enter_again(was, thread)
+    :wait(_, _) if was.has_waiter(thread) => now.is_after_spurious_wake(was, thread)
     :wait(_, condition) =>
       before.slot_of(thread, condition) is some(slot) and now.is_after_wait(was, slot)
     :signal(_, condition) => before.slot_of(thread, condition) is some(slot)
@@ -165,6 +166,7 @@ pub spec fn State.goes_wrong(self, program: Program, thread: Int) -> Bool {
       @slot_of(thread, target.reference) is none or @value_of(thread, value) is none
     :branch(condition, _) => @value_of(thread, condition) is none
     :wait(monitor, _) if @monitors.get(monitor) is some(it) and it.signaled.has(thread) => false
+    :wait(monitor, _) if @monitors.get(monitor) is some(it) and it.has_waiter(thread) => false
     :down(named) | :wait(_, named) | :signal(_, named) | :broadcast(_, named) =>
       @slot_of(thread, named) is none
     :up(named) => (@semaphore_named(thread, named)?.count else Int.max_value()) == Int.max_value()

@@ -9,6 +9,7 @@ import ./program { Program }
 import ./runner { Ending, Outcome, Plan }
 import ./schedule
 import ./search { Grade }
+import ./setting { Setting }
 import ./trace
 
 // Runs threads that use semaphores and monitors, under Hoare's or Mesa's rule for a signal.
@@ -18,6 +19,7 @@ type Command =
 
 data RunOptions {
   signal: Rule = :mesa,  // whether a signal hands the monitor over, or only makes a waiter ready
+  spurious: Bool,        // let a waiter wake with no signal
   schedule: Text?,       // move these threads first, as in consumer.0:3,producer
   seed: Int?,            // then pick threads at random (with no --schedule, 1 by default)
   steps: Size?,          // stop after this many steps
@@ -76,27 +78,32 @@ fn plan_for(program: Program, options: RunOptions) -> Plan {
 }
 
 // Prints all of a run but its ending.
-fn watch(program: Program, rule: Rule, plan: Plan, print: fn([u8]) fails io.Error) -> Outcome {
+fn watch(
+  program: Program,
+  setting: Setting,
+  plan: Plan,
+  print: fn([u8]) fails io.Error,
+) -> Outcome {
   seeded = if plan.seed is some(seed) { " The seed is {seed}." } else { "" }
-  print("Under {rule.name}, {rule.meaning}.{seeded}\n\n")
-  print(trace.start(program, rule))
+  print("{setting.heading()}{seeded}\n\n")
+  print(trace.start(program, setting.rule))
   outcome =
-    runner.run(program, rule, plan, (step, state) => print(trace.step(program, step, state)))
+    runner.run(program, setting, plan, (step, state) => print(trace.step(program, step, state)))
   print("\n")
   outcome
 }
 
 fn run(
   program: Program,
-  rule: Rule,
+  setting: Setting,
   plan: Plan,
   quiet: Bool,
   print: fn([u8]) fails io.Error,
 ) -> Exit {
   outcome = if quiet {
-    runner.run_unwatched(program, rule, plan)
+    runner.run_unwatched(program, setting, plan)
   } else {
-    watch(program, rule, plan, print)
+    watch(program, setting, plan, print)
   }
 
   print(trace.ending(program, outcome))
@@ -115,9 +122,9 @@ fn compare(file: cli.File, options: CompareOptions, print: fn([u8]) fails io.Err
   if options.watch is some(rule) {
     verdict = search.search(program, rule, max_bytes)
     print(match verdict {
-      :broken(plan) => trace.ending(program, watch(program, rule, plan, print))
+      :broken(plan) => trace.ending(program, watch(program, Setting { rule }, plan, print))
       :stuck(plan, threads) =>
-        trace.stuck_ending(program, watch(program, rule, plan, print), threads)
+        trace.stuck_ending(program, watch(program, Setting { rule }, plan, print), threads)
       :safe(_, _) | :undecided(_) => comparison.finding(request, program, rule, verdict)
     })
 
@@ -145,7 +152,8 @@ fn main() -> u8 {
     exit = match command {
       :run(file, options) => {
         program = load(file)
-        run(program, options.signal, plan_for(program, options), options.quiet, print)
+        setting = Setting { rule: options.signal, spurious: options.spurious }
+        run(program, setting, plan_for(program, options), options.quiet, print)
       }
       :compare(file, options) => compare(file, options, print)
     }

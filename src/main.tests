@@ -459,3 +459,37 @@ test "a reader that goes away ends the tool with 141" with scenarios {
     expect process.wait_for_exit(1m) == 141
   })
 }
+
+const lost_signal: List<Str> = [
+  `monitor room { condition news }`,
+  `thread waiter { enter room { wait news } }`,
+  `thread messenger { enter room { signal news } }`,
+]
+
+test "a run ends in deadlock even though a waiter could still wake" with scenarios {
+  command = "run lost.wake --spurious --schedule messenger:3,waiter:4 -q"
+  expect_output(command, lost_signal, exit_code: 1, [
+    "Deadlock after 5 steps: no thread can move.",
+    "  waiter, line 2: wait news  -> waits for a signal on news",
+  ])
+}
+
+test "a waiter can be chosen with --spurious, and only then" with scenarios {
+  with_program(lines(lost_signal), () => {
+    expect run_command("run p --schedule waiter:3 -q") == CommandResult {
+      exit_code: 2,
+      stdout: "The schedule can't go on after 2 steps: waiter waits for a signal on news.\n",
+    }
+
+    output = run_command("run p --spurious --schedule waiter:3 --seed 4").stdout.lines()
+    expect output[0]
+      == "Under mesa, a signal only makes a waiter ready. A waiter may wake without one. The seed is 4."
+    expect output[9..14] == [
+      "        ready [messenger]",
+      "        room: free, entry [], signaled [], news [waiter]",
+      "   3  waiter, line 2: wait news  -> wakes with no signal, and gets back in",
+      "        ready [waiter messenger]",
+      "        room: waiter inside, entry [], signaled [], news []",
+    ]
+  })
+}

@@ -2,7 +2,7 @@
 // and calls none of the code that it checks.
 import graph { Graph }
 import ./model_programs { Name, Op, Team, Value }
-import ./monitor { Rule }
+import ./setting { Setting }
 
 pub type Place =
   | semaphore(array: Int, index: Int)
@@ -30,11 +30,11 @@ pub data Situation {
 }
 
 // It stores no counts, occupants or jumps, but works them out from where the threads are.
-pub data Model { teams: Frozen<List<Team>>, rule: Rule, now: Situation }
+pub data Model { teams: Frozen<List<Team>>, setting: Setting, now: Situation }
 
 data Failed {}
 
-pub fn model_of(teams: [Team], rule: Rule) -> Model {
+pub fn model_of(teams: [Team], setting: Setting) -> Model {
   var threads = List<Thread>()
   for number, team in teams {
     for me in 0..team.size {
@@ -42,7 +42,7 @@ pub fn model_of(teams: [Team], rule: Rule) -> Model {
     }
   }
 
-  Model { teams: Frozen.of(copy teams), rule, now: Situation { threads } }
+  Model { teams: Frozen.of(copy teams), setting, now: Situation { threads } }
 }
 
 fn Model.all_threads(self) -> List<Int> { List.filled_by(@now.threads.size, thread => thread) }
@@ -75,6 +75,13 @@ pub fn Model.ready(self) -> List<Int> {
     } else {
       @now.threads[thread].at < @ops(thread).size
     }
+  })
+}
+
+// The threads that may be chosen for a step, by luck or not.
+pub fn Model.movers(self) -> List<Int> {
+  @all_threads().filter(thread => {
+    @ready().has(thread) or (@setting.spurious and @place_of(thread) is some(:condition(_, _)))
   })
 }
 
@@ -149,7 +156,7 @@ fn Model.assign(edit self, thread: Int, name: Name, value: Value) {
 fn Model.wake(edit self, signaler: Int, m: Int, woken: [Int]) {
   if woken.is_empty() { return }
   for thread in woken { @release(thread) }
-  match @rule {
+  match @setting.rule {
     :mesa => for thread in woken { @set_aside(thread, :signaled(m)) }
     :hoare => {
       for thread in woken[1..].reversed() { @now.aside.insert(0, (thread, :urgent(m))) }
@@ -230,7 +237,7 @@ fn Model.run_line(edit self, thread: Int) {
 }
 
 pub fn Model.step(edit self, thread: Int) {
-  if @place_of(thread) is some(:signaled(m)) {
+  if @place_of(thread) is some(:signaled(m) | :condition(m, _)) {
     @release(thread)
     @set_aside(thread, :entry(m))
   } else {

@@ -35,7 +35,11 @@ pub spec fn Monitor.places(self, thread: Int) -> Int {
 
 // A signaled thread isn't blocked, since it can try to enter again.
 pub spec fn Monitor.blocks(self, thread: Int) -> Bool {
-  @entry.has(thread) or @urgent.has(thread) or @conditions.any(queue => queue.has(thread))
+  @entry.has(thread) or @urgent.has(thread) or @has_waiter(thread)
+}
+
+pub spec fn Monitor.has_waiter(self, thread: Int) -> Bool {
+  @conditions.any(queue => queue.has(thread))
 }
 
 // Each `is_after` says all that one operation does: who is in every place afterward, and in what
@@ -51,6 +55,15 @@ pub spec fn Monitor.is_after_enter_again(self, before: Monitor, thread: Int) -> 
     and before.signaled.find(thread) is some(at)
     and @signaled == before.signaled.without(at)
     and @conditions == before.conditions
+}
+
+pub spec fn Monitor.is_after_spurious_wake(self, before: Monitor, thread: Int) -> Bool {
+  @lets_in_or_queues(before, thread)
+    and @signaled == before.signaled
+    and before.condition_of(thread) is some(condition)
+    and @changes_only_condition(before, condition)
+    and before.conditions[condition].find(thread) is some(at)
+    and @conditions[condition] == before.conditions[condition].without(at)
 }
 
 pub spec fn Monitor.is_after_leave(self, before: Monitor) -> Bool {
@@ -122,6 +135,14 @@ pub fn Monitor.blocked_threads(self) -> List<Int> {
   blocked
 }
 
+// The condition that a thread waits on. The index in its `wait` may have another value by now.
+pub fn Monitor.condition_of(self, thread: Int) -> Size? {
+  claim (result is not none) == @has_waiter(thread)
+  claim if result is some(found) { found < @conditions.size and @conditions[found].has(thread) }
+
+  @conditions.find_where(queue => queue.has(thread))
+}
+
 pub fn Monitor.new(condition_count: Size) -> Monitor {
   claim every thread: Int { result.places(thread) == 0 }
 
@@ -155,6 +176,18 @@ pub fn Monitor.enter_again(edit self, thread: Int) -> Bool {
 
   at = @signaled.find(thread) else panic("the thread was signaled")
   _ = @signaled.remove(at)
+  @enter(thread)
+}
+
+// A waiter leaves its queue with no signal, and enters like a newcomer. Returns whether it got in.
+pub fn Monitor.wake_spuriously(edit self, thread: Int) -> Bool {
+  claim result == (old @occupant is none)
+  claim @is_after_spurious_wake(old self, thread)
+  claim every other: Int { @places(other) == (old self).places(other) }
+
+  condition = @condition_of(thread) else panic("the thread waits on a condition")
+  at = @conditions[condition].find(thread) else panic("the thread is in that queue")
+  _ = @conditions[condition].remove(at)
   @enter(thread)
 }
 

@@ -1,9 +1,9 @@
 // Runs a program under one schedule.
 import random
 import ./machine { Event, Failure, State }
-import ./monitor { Rule }
 import ./program { Program, Source }
 import ./schedule { Schedule }
+import ./setting { Setting }
 
 // The chosen threads move first. Then the seed picks, and with no seed the run stops.
 pub data Plan { chosen: Schedule = Schedule.of([]), seed: Int? = none, max_steps: Size? = none }
@@ -20,8 +20,15 @@ pub type Ending =
 // A step that fails is counted.
 pub data Outcome { ending: Ending, steps: Int, state: State }
 
-pub fn run<E>(program: Program, rule: Rule, plan: Plan, watch: fn(Step, State) fails E) -> Outcome {
-  claim if succeeds { result.state.is_sound(program) and result.state.rule == rule }
+pub fn run<E>(
+  program: Program,
+  setting: Setting,
+  plan: Plan,
+  watch: fn(Step, State) fails E,
+) -> Outcome {
+  claim if succeeds {
+    result.state.is_sound(program) and result.state.rule == setting.rule
+  }
 
   // Deadlock is declared exactly when the run has reached one, even if it's also out of steps.
   claim if succeeds {
@@ -38,7 +45,7 @@ pub fn run<E>(program: Program, rule: Rule, plan: Plan, watch: fn(Step, State) f
   claim if succeeds and State.step failed { result.ending is :failed(_) }
   claim if succeeds and result.ending is :failed(_) { result.state.can_fail(program) }
 
-  var state = State(program, rule), steps = 0, rng = plan.seed.map(seed => random.new(seed))
+  var state = State(program, setting.rule), steps = 0, rng = plan.seed.map(seed => random.new(seed))
   var schedule = copy plan.chosen
   loop {
     // This is what `step` needs.
@@ -59,12 +66,13 @@ pub fn run<E>(program: Program, rule: Rule, plan: Plan, watch: fn(Step, State) f
     }
 
     if steps == plan.max_steps { return Outcome { ending: :out_of_steps, steps, state } }
+    movers = state.movers(setting, ready)
     thread = chosen else {
       edit picker = rng else return Outcome { ending: :out_of_schedule, steps, state }
-      ready[picker.below(ready.size)]
+      movers[picker.below(movers.size)]
     }
 
-    if not ready.has(thread) {
+    if not movers.has(thread) {
       return Outcome { ending: :cannot_move(thread), steps, state }
     }
 
@@ -78,6 +86,6 @@ pub fn run<E>(program: Program, rule: Rule, plan: Plan, watch: fn(Step, State) f
   }
 }
 
-pub fn run_unwatched(program: Program, rule: Rule, plan: Plan) -> Outcome {
-  run(program, rule, plan, (_, _) => {})
+pub fn run_unwatched(program: Program, setting: Setting, plan: Plan) -> Outcome {
+  run(program, setting, plan, (_, _) => {})
 }

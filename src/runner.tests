@@ -3,12 +3,17 @@ import ./parser
 const locking = `semaphore s = 1 thread t[3] { repeat 2 { down s; up s } }`
 
 fn ending_of(source: Str, plan: Plan) -> Ending {
-  run_unwatched(parser.parse(source), :mesa, plan).ending
+  run_unwatched(parser.parse(source), Setting { rule: :mesa }, plan).ending
 }
 
 fn moves_of(plan: Plan) -> List<Int> {
   var moves = List<Int>()
-  _ = run(parser.parse(locking), :mesa, plan, (step, _) => moves.push(step.thread))
+  _ = run(
+    parser.parse(locking),
+    Setting { rule: :mesa },
+    plan,
+    (step, _) => moves.push(step.thread),
+  )
   moves
 }
 
@@ -38,4 +43,14 @@ test "a failure ends the run, even if the schedule goes on" {
   expect ending_of(`semaphore s = 0 thread a { down s }`, plan) == :deadlocked
   expect ending_of(`thread a { assert 0 }`, plan) is :failed(_)
   expect ending_of(`thread a {} finally assert 0`, plan) is :failed(_)
+}
+
+test "--spurious doesn't free a thread from any queue but a condition's" {
+  source = each(
+    `semaphore s = 1 thread t[2] { down s; loop {} }`,
+    `monitor m {} thread t[2] { enter m {} }`,
+  )
+  setting = Setting { rule: each(:hoare, :mesa), spurious: true }
+  plan = Plan { chosen: Schedule.of([0, 1, 1]) }
+  expect run_unwatched(parser.parse(source), setting, plan).ending == :cannot_move(1)
 }

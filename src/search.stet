@@ -7,6 +7,7 @@ import ./monitor { Rule }
 import ./program { Program }
 import ./runner { Plan }
 import ./schedule { Schedule }
+import ./setting { Setting }
 
 pub type Verdict =
   | safe(states: Size, can_finish: Bool)
@@ -149,7 +150,11 @@ fn try_every_schedule(program: Program, rule: Rule, max_bytes: Int) -> Verdict {
   }
 
   claim if result is :stuck(plan, threads) {
-    are_just_the_stuck(program, runner.run_unwatched(program, rule, plan).state, threads)
+    are_just_the_stuck(
+      program,
+      runner.run_unwatched(program, Setting { rule }, plan).state,
+      threads,
+    )
   }
 
   start = State(program, rule)
@@ -205,7 +210,7 @@ fn try_every_schedule(program: Program, rule: Rule, max_bytes: Int) -> Verdict {
   }
 
   plan = replay_of(reached, reached.value_at(stuck.at))
-  if runner.run_unwatched(program, rule, plan).state != state_at(reached, stuck.at) {
+  if runner.run_unwatched(program, Setting { rule }, plan).state != state_at(reached, stuck.at) {
     panic("a schedule leads to the state that it was found for")
   }
 
@@ -216,13 +221,14 @@ fn try_every_schedule(program: Program, rule: Rule, max_bytes: Int) -> Verdict {
 // fail at the end of a run, so a second round follows each seed as far as it can afford to.
 fn breaking_seed(program: Program, rule: Rule, states: Size) -> Int? {
   for seed in 1..=seed_count(states) {
-    outcome = runner.run_unwatched(program, rule, Plan { seed, max_steps: steps_per_seed })
+    outcome =
+      runner.run_unwatched(program, Setting { rule }, Plan { seed, max_steps: steps_per_seed })
     if outcome.ending is :deadlocked | :failed(_) { return seed }
   }
 
   var seed = 1, steps_left = Int(states)
   while steps_left > steps_per_seed {
-    outcome = runner.run_unwatched(program, rule, Plan { seed, max_steps: steps_left })
+    outcome = runner.run_unwatched(program, Setting { rule }, Plan { seed, max_steps: steps_left })
     if outcome.ending is :deadlocked | :failed(_) { return seed }
     steps_left -= outcome.steps
     seed += 1
@@ -245,7 +251,11 @@ pub fn search(program: Program, rule: Rule, max_bytes: Int) -> Verdict {
   }
 
   claim if result is :stuck(plan, threads) {
-    are_just_the_stuck(program, runner.run_unwatched(program, rule, plan).state, threads)
+    are_just_the_stuck(
+      program,
+      runner.run_unwatched(program, Setting { rule }, plan).state,
+      threads,
+    )
   }
 
   verdict = try_every_schedule(program, rule, max_bytes)

@@ -74,5 +74,6 @@ test "a seed is followed for as many steps as there was room for states" {
   turns = 500 * each(1..=10)
   source = "thread t[2] \{ repeat {turns} \{} } finally assert 0"
   :undecided(states) = verdict_on(source) else return
-  expect runner.run_unwatched(parser.parse(source), :mesa, Plan { seed: 1 }).steps > states
+  expect runner.run_unwatched(parser.parse(source), Setting { rule: :mesa }, Plan { seed: 1 }).steps
+    > states
 }

@@ -93,6 +93,8 @@ fn effect(program: Program, state: State, event: Event) -> Text {
     :entered(_, false) => "joins the entry queue"
     :entered_again(_, true) => "wakes, and gets back in"
     :entered_again(_, false) => "wakes, and joins the entry queue"
+    :woke_spuriously(_, true) => "wakes with no signal, and gets back in"
+    :woke_spuriously(_, false) => "wakes with no signal, and joins the entry queue"
     :left(monitor) => successor(program, state, monitor)
     :waited(monitor) => "sleeps, and {successor(program, state, monitor)}"
     :signaled(_, woken) if woken.is_empty() => "lost, as nobody is waiting"

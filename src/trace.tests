@@ -1,13 +1,17 @@
 import ./parser
 import ./runner { Plan }
 import ./schedule { Schedule }
+import ./setting { Setting }
 
 fn steps_of(source: Str, rule: Rule, chosen: [Int]) -> List<Text> {
   program = parser.parse(source)
   var steps = List<Text>()
-  _ = runner.run(program, rule, Plan { chosen: Schedule.of(chosen) }, (taken, after) => {
-    steps.push(step(program, taken, after))
-  })
+  _ = runner.run(
+    program,
+    Setting { rule },
+    Plan { chosen: Schedule.of(chosen) },
+    (taken, after) => { steps.push(step(program, taken, after)) },
+  )
 
   steps
 }

@@ -1,10 +1,14 @@
 import ./parser
 import ./runner { Plan }
 import ./schedule { Schedule }
+import ./setting { Setting }
 
 fn ending_of(source: Str, chosen: [Int]) -> Text {
   program = parser.parse(source)
-  ending(program, runner.run_unwatched(program, :hoare, Plan { chosen: Schedule.of(chosen) }))
+  ending(
+    program,
+    runner.run_unwatched(program, Setting { rule: :hoare }, Plan { chosen: Schedule.of(chosen) }),
+  )
 }
 
 expect ending_of(`var x var a[2] = 3 thread t { x = 1 }`, [0])

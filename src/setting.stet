@@ -1,0 +1,14 @@
+// The wake-up rules that a program is run under.
+import ./monitor { Rule }
+
+pub data Setting {
+  rule: Rule,
+  spurious: Bool = false,  // A waiter may wake with no signal.
+}
+
+// The sentences that begin a run, or a finding.
+pub fn Setting.heading(self) -> Text {
+  var text = "Under {@rule.name}, {@rule.meaning}."
+  if @spurious { text.add(" A waiter may wake without one.") }
+  text
+}
