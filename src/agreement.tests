@@ -3,7 +3,6 @@ import ./comparison { Request }
 import ./machine { State }
 import ./model { Finding, Model, model_of }
 import ./model_programs { Op, Team, Value, source_of }
-import ./monitor { Rule }
 import ./parser
 import ./program { Program }
 import ./runner { Plan }
@@ -66,7 +65,7 @@ fn expect_stuck(report: Str, program: Program, take model: Model, fewest_steps: 
   written = report.words().list().last() else panic("it ends with a schedule")
   var chosen = schedule.parse(program, written.trim_chars("'")), steps = 0
   while chosen.next() is some(thread) {
-    expect model.ready().has(thread)
+    expect model.movers().has(thread)
     model.step(thread)
     steps += 1
   }
@@ -81,16 +80,16 @@ fn expect_stuck(report: Str, program: Program, take model: Model, fewest_steps: 
 
 // The search has to break what the model can, in as few steps. If neither can, it has to have
 // reached as many states, so a step that it skips shows even in a program with no bug.
-pub fn compare_searches(teams: [Team], rule: Rule, max_states: Int) -> Finding {
+pub fn compare_searches(teams: [Team], setting: Setting, max_states: Int) -> Finding {
   program = parser.parse(source_of(teams))
-  finding = model_of(teams, Setting { rule }).explore(max_states)
+  finding = model_of(teams, setting).explore(max_states)
 
   // No state takes under 100 bytes, and a program that's too large may have endless states.
   max_bytes = if finding is :too_large(_) { 100 * max_states } else { 100_000_000 }
-  verdict = search.search(program, rule, max_bytes)
+  verdict = search.search(program, setting, max_bytes)
   var steps: Int? = none
   if verdict is :broken(plan) {
-    outcome = runner.run_unwatched(program, Setting { rule }, plan)
+    outcome = runner.run_unwatched(program, setting, plan)
     expect outcome.ending is :deadlocked | :failed(_)
     steps = outcome.steps
   }
@@ -98,8 +97,8 @@ pub fn compare_searches(teams: [Team], rule: Rule, max_states: Int) -> Finding {
   match finding {
     :breaks(fewest_steps) => expect steps == fewest_steps
     :stuck(fewest_steps) => {
-      report = comparison.finding(Request { file: [], megabytes: 1 }, program, rule, verdict)
-      expect_stuck(report, program, model_of(teams, Setting { rule }), fewest_steps)
+      report = comparison.finding(Request { file: [], megabytes: 1 }, program, setting, verdict)
+      expect_stuck(report, program, model_of(teams, setting), fewest_steps)
     }
     :safe(states, can_finish) => expect verdict == :safe(states, can_finish)
     :too_large(safe_steps) => expect verdict is :undecided(_) or (steps else 0) > safe_steps
@@ -164,8 +163,11 @@ test "a crowded condition agrees with the model" (setting: Setting, seed: Int) {
   follow([waiter, waiter, waiter, waker, waker], setting, seed)
 }
 
-test "the search breaks what the model can, in as few steps" (threads: [Wishes; 3], rule: Rule) {
-  finding = compare_searches(threads.map(wishes => thread_for(wishes)), rule, 1_000_000)
+test "the search breaks what the model can, in as few steps" (
+  threads: [Wishes; 3],
+  setting: Setting,
+) {
+  finding = compare_searches(threads.map(wishes => thread_for(wishes)), setting, 1_000_000)
   expect finding is :breaks(_) | :safe(_, true)
 }
 
@@ -191,5 +193,5 @@ test "the model takes each kind of block as the machine does" (setting: Setting,
   ]
 
   follow([Team { ops, size: 2 }], setting, seed)
-  expect compare_searches([Team { ops, size: 2 }], setting.rule, 1000) is :safe(_, false)
+  expect compare_searches([Team { ops, size: 2 }], setting, 1000) is :safe(_, false)
 }

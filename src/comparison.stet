@@ -1,6 +1,5 @@
 // Says what the search found under each rule, and what that shows about the program.
 import shlex
-import ./monitor { Rule }
 import ./program { Program }
 import ./runner { Plan }
 import ./search { Grade, Verdict }
@@ -38,7 +37,7 @@ fn shell_word(file: [u8]) -> Text {
   "{folder}$'{escaped.join("")}'"
 }
 
-fn replay_command(request: Request, program: Program, rule: Rule, plan: Plan) -> Text {
+fn replay_command(request: Request, program: Program, setting: Setting, plan: Plan) -> Text {
   choice = if plan.seed is some(seed) {
     "--seed {seed}"
   } else {
@@ -46,30 +45,30 @@ fn replay_command(request: Request, program: Program, rule: Rule, plan: Plan) ->
   }
 
   file = shell_word(request.file)
-  command = "wakeup run {file} --signal {rule.name} {choice}"
+  command = "wakeup run {file} --signal {setting.written()} {choice}"
   if command.size <= max_command_bytes { return command }
 
   // With as much memory, the search finds the same failure again.
-  "wakeup compare {file} --memory {request.megabytes} --watch {rule.name}"
+  "wakeup compare {file} --memory {request.megabytes} --watch {setting.written()}"
 }
 
 fn counted(states: Int) -> Text { states.with_noun("state", "states") }
 
-pub fn finding(request: Request, program: Program, rule: Rule, verdict: Verdict) -> Text {
+pub fn finding(request: Request, program: Program, setting: Setting, verdict: Verdict) -> Text {
   text: Text = match verdict {
     :safe(states, can_finish) => {
       note = if can_finish { "" } else { "\nNo schedule finishes, either: it runs forever." }
       "No schedule fails or deadlocks, in all {counted(states)}.{note}"
     }
     :broken(plan) => {
-      outcome = runner.run_unwatched(program, Setting { rule }, plan)
+      outcome = runner.run_unwatched(program, setting, plan)
       if outcome.ending is not (:deadlocked | :failed(_)) { panic("a failure can be replayed") }
-      command = replay_command(request, program, rule, plan)
+      command = replay_command(request, program, setting, plan)
       "{trace.ending(program, outcome)}To watch it: {command}"
     }
     :stuck(plan, threads) => {
-      outcome = runner.run_unwatched(program, Setting { rule }, plan)
-      command = replay_command(request, program, rule, plan)
+      outcome = runner.run_unwatched(program, setting, plan)
+      command = replay_command(request, program, setting, plan)
       "{trace.stuck_ending(program, outcome, threads)}To watch it: {command}"
     }
     :undecided(states) => {
@@ -79,5 +78,5 @@ pub fn finding(request: Request, program: Program, rule: Rule, verdict: Verdict)
     }
   }
 
-  "Under {rule.name}, {rule.meaning}.\n" + text.lines().map(line => "  {line}\n").join("")
+  "{setting.heading()}\n" + text.lines().map(line => "  {line}\n").join("")
 }

@@ -2,6 +2,8 @@ import ./parser
 import ./schedule
 
 const request = Request { file: copy "p".bytes, megabytes: 1 }
+const under_hoare = Setting { rule: :hoare }
+const under_mesa = Setting { rule: :mesa }
 
 test "the conclusion says no more than was found under each rule" {
   bad: Verdict = each(:broken(Plan {}), :stuck(Plan {}, [0]))
@@ -21,7 +23,7 @@ test "the conclusion says no more than was found under each rule" {
 
 fn last_line_on(source: Str) -> Text {
   program = parser.parse(source)
-  text = finding(request, program, :hoare, search.search(program, :hoare, 1000))
+  text = finding(request, program, under_hoare, search.search(program, under_hoare, 1000))
   "{text.lines().last() else ""}"
 }
 
@@ -51,19 +53,19 @@ fn number_of(noun: Str, text: Str) -> Size? {
 
 test "no run fails that an undecided finding says was tried" (turns: Turns, max_bytes: Room) {
   program = late_failure(turns)
-  text = finding(request, program, :mesa, search.search(program, :mesa, max_bytes))
+  text = finding(request, program, under_mesa, search.search(program, under_mesa, max_bytes))
   if not text.contains("Undecided") { return }
   seeds = number_of("seed", text) else panic("it says how many seeds were tried")
   for seed in 1..=seeds {
     plan = Plan { seed, max_steps: number_of("step", text) }
-    expect runner.run_unwatched(program, Setting { rule: :mesa }, plan).ending is :out_of_steps
+    expect runner.run_unwatched(program, under_mesa, plan).ending is :out_of_steps
   }
 }
 
 test "a schedule that's too long to print is found again with the same memory" {
   program = parser.parse(`thread t[2] {}`)
   plan = Plan { chosen: schedule.Schedule.of(List.filled_by(50_000, at => at % 2)) }
-  expect replay_command(request, program, :hoare, plan)
+  expect replay_command(request, program, under_hoare, plan)
     == "wakeup compare p --memory 1 --watch hoare"
 }
 

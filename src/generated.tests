@@ -5,6 +5,8 @@ import ./model_programs { Name, Op, Team, Value }
 import ./monitor { Rule }
 import ./setting { Setting }
 
+const mesa = Setting { rule: :mesa }
+
 // Writes one thread. Variables stay below 3, so most programs have few states and many have no bug.
 type Author {
   rng: random.Rng,
@@ -124,13 +126,13 @@ test "every step of a random program agrees with the model" (
   follow(random_teams(program, 4), setting, seed)
 }
 
-test "the search agrees with the model on a random program" (program: Int, rule: Rule) {
-  _ = compare_searches(random_teams(program, 2), rule, 1000)
+test "the search agrees with the model on a random program" (program: Int, setting: Setting) {
+  _ = compare_searches(random_teams(program, 2), setting, 1000)
 }
 
 // The generator could drift until all that it writes fails at once, and the search met no loop.
 test "random programs end in every way" {
-  findings = List.filled_by(400, seed => compare_searches(random_teams(seed, 2), :mesa, 1000))
+  findings = List.filled_by(400, seed => compare_searches(random_teams(seed, 2), mesa, 1000))
   expect findings.count(it => it is :breaks(steps) and steps > 5) >= 5
   expect findings.count(it => it is :stuck(steps) and steps > 5) >= 5
   expect findings.count(it => it is :safe(states, true) and states > 50) >= 5
@@ -179,11 +181,11 @@ fn spinning_teams(seed: Int) -> List<Team> {
 }
 
 test "the search agrees with the model on threads that spin" (program: Int) {
-  _ = compare_searches(spinning_teams(program), :mesa, 1000)
+  _ = compare_searches(spinning_teams(program), mesa, 1000)
 }
 
 test "threads that spin end in every way" {
-  findings = List.filled_by(200, seed => compare_searches(spinning_teams(seed), :mesa, 1000))
+  findings = List.filled_by(200, seed => compare_searches(spinning_teams(seed), mesa, 1000))
   expect findings.count(it => it is :stuck(steps) and steps > 5) >= 10
   expect findings.count(it => it is :safe(states, true) and states > 50) >= 10
   expect findings.count(it => it is :safe(states, false) and states > 50) >= 10
@@ -245,9 +247,55 @@ test "the search agrees with the model, and with the textbooks, on every bounded
   }
 
   rule = each(Rule.all)
-  is_safe = compare_searches(buffer.teams(), rule, 1_000_000) is :safe(_, _)
+  setting = Setting { rule, spurious: each(false, true) }
+  is_safe = compare_searches(buffer.teams(), setting, 1_000_000) is :safe(_, _)
 
   // With one condition a signal may wake the wrong side, and the textbooks promise nothing.
   if buffer.has_one_condition and not buffer.broadcasts { return }
-  expect is_safe == (buffer.tests_again or (rule == :hoare and not buffer.broadcasts))
+  is_if_enough = rule == :hoare and not buffer.broadcasts and not setting.spurious
+  expect is_safe == (buffer.tests_again or is_if_enough)
+}
+
+// Two threads wait for a monitor's count to change, and a third changes it and signals. A waiter
+// may then fail or spin if it woke too soon, and may pass the turn on.
+fn waiting_teams(seed: Int) -> List<Team> {
+  var rng = random.new(seed)
+  count = Value.of(:guarded(0))
+  signal = Op.signal(0, :number(0))
+  counts = Op.set(:guarded(0), :plus(count, :number(1)))
+  is_early: Value = if rng.below(2) == 0 { :opposite(count) } else { :less(count, :me) }
+  var waiter: List<Op> = [:enter(0)]
+  waiter.push(if rng.below(2) == 0 { :begin_if(is_early) } else { :begin_while(is_early) })
+  waiter.append([:wait(0, :number(0)), :end])
+  match rng.below(3) {
+    0 => waiter.push(:check(:opposite(is_early)))
+    1 => waiter.append([:begin_while(is_early), :end])
+    else => waiter.push(counts)
+  }
+
+  if rng.below(2) == 0 { waiter.push(signal) }
+  waiter.push(:leave(0))
+  var waker: List<Op> = [:enter(0), counts]
+  for _ in 0..rng.below(3) { waker.push(signal) }
+  waker.push(:leave(0))
+  if rng.below(2) == 0 { waker.append([:begin_loop, :end]) }
+  [Team { ops: waiter, size: 2 }, Team { ops: waker }]
+}
+
+test "the search agrees with the model on threads that wait" (program: Int, setting: Setting) {
+  _ = compare_searches(waiting_teams(program), setting, 1000)
+}
+
+test "an option breaks some programs that wait, and mends none" {
+  setting = Setting { rule: :mesa, spurious: true }
+  pairs = List.filled_by(100, seed => {
+    teams = waiting_teams(seed)
+    (compare_searches(teams, mesa, 1000), compare_searches(teams, setting, 1000))
+  })
+
+  expect not pairs.any(it => it is (:breaks(_) | :stuck(_), :safe(_, _)))
+  expect pairs.count(it => it is (:safe(_, _), :breaks(_))) >= 5
+  expect pairs.count(it => it is (:safe(_, _), :stuck(_))) >= 5
+  expect pairs.count(it => it is (:safe(_, _), :safe(_, _))) >= 5
+  expect pairs.count(it => it is (:stuck(_), :stuck(_))) >= 5
 }

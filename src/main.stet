@@ -29,7 +29,10 @@ data RunOptions {
 data CompareOptions {
   memory: Megabytes = 256,  // give up once the states under one rule fill about this much
   watch: Rule?,             // try only this rule, and print each step of the failure that's found
+  spurious: Bool,           // let a waiter wake with no signal
 }
+
+fn CompareOptions.setting(self, rule: Rule) -> Setting { Setting { rule, spurious: @spurious } }
 
 type Megabytes = u32 where it >= 1
 
@@ -120,20 +123,22 @@ fn compare(file: cli.File, options: CompareOptions, print: fn([u8]) fails io.Err
   request = comparison.Request { file: file.setting().exact_bytes(), megabytes: options.memory }
   max_bytes = request.megabytes * 1_000_000
   if options.watch is some(rule) {
-    verdict = search.search(program, rule, max_bytes)
+    setting = options.setting(rule)
+    verdict = search.search(program, setting, max_bytes)
     print(match verdict {
-      :broken(plan) => trace.ending(program, watch(program, Setting { rule }, plan, print))
+      :broken(plan) => trace.ending(program, watch(program, setting, plan, print))
       :stuck(plan, threads) =>
-        trace.stuck_ending(program, watch(program, Setting { rule }, plan, print), threads)
-      :safe(_, _) | :undecided(_) => comparison.finding(request, program, rule, verdict)
+        trace.stuck_ending(program, watch(program, setting, plan, print), threads)
+      :safe(_, _) | :undecided(_) => comparison.finding(request, program, setting, verdict)
     })
 
     return exit_for_grades([verdict.grade()])
   }
 
   grades = [Rule.hoare, :mesa].map(rule => {
-    verdict = search.search(program, rule, max_bytes)
-    print(comparison.finding(request, program, rule, verdict) + "\n")
+    setting = options.setting(rule)
+    verdict = search.search(program, setting, max_bytes)
+    print(comparison.finding(request, program, setting, verdict) + "\n")
     verdict.grade()
   })
 

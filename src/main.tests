@@ -58,8 +58,9 @@ test "a seed picks the same threads as it always has" with scenarios {
 const max_argument_bytes = 128 * 1024  // Linux's limit, which `sh -c` puts on a whole command.
 
 // Each command that compare prints has to fit on a command line, and show the failure above it.
-fn expect_replays(file: Str) {
-  findings = run_command("compare -- {shlex.quote(file)}").stdout.split_text("\n\n").list()
+fn expect_replays(file: Str, options: Str = "") {
+  findings =
+    run_command("compare {options} -- {shlex.quote(file)}").stdout.split_text("\n\n").list()
   expect findings.any(finding => finding.contains("To watch it"))
   for finding in findings {
     (failure, some(arguments)) = finding.cut_text("  To watch it: wakeup ") else continue
@@ -491,5 +492,22 @@ test "a waiter can be chosen with --spurious, and only then" with scenarios {
       "        ready [waiter messenger]",
       "        room: waiter inside, entry [], signaled [], news []",
     ]
+  })
+}
+
+test "a failure that needs a spurious wake-up can be watched however long its schedule is"
+    with scenarios {
+  padding = "_".repeat(each(0, 1700))
+  source = [
+    `semaphore ping = 1 semaphore pong = 0 monitor m { var go; condition c }`,
+    "thread a{padding} \{ repeat 40 \{ down ping; up pong }",
+    `  down ping; enter m { if not go { wait c }; assert go } }`,
+    "thread b{padding} \{ repeat 40 \{ down pong; up ping } enter m \{ go = 1; signal c } }",
+  ]
+  with_program(lines(source), () => {
+    expect run_command("compare p").exit_code == 0
+    watch = "wakeup compare p --memory 256 --watch mesa --spurious\n"
+    expect run_command("compare p --spurious").stdout.contains(watch) == not padding.is_empty()
+    expect_replays("p", "--spurious")
   })
 }

@@ -275,7 +275,8 @@ fn Model.gets_on(self, thread: Int) -> Bool {
   }
 }
 
-// Every state that some schedule leads to, nearest first, and the steps between them.
+// Every state that some schedule leads to, nearest first, and the steps between them that need no
+// option.
 pub data Futures { models: List<Model>, distances: List<Int>, steps: Graph }
 
 pub fn Model.futures(self) -> Futures {
@@ -283,11 +284,11 @@ pub fn Model.futures(self) -> Futures {
   var numbers = Map.of_pairs([(@now, 0)])
   while steps.node_count < models.size {
     from = steps.node_count
-    for thread in models[from].ready() {
+    for thread in models[from].movers() {
       var next = copy models[from]
       next.step(thread)
       number = numbers.get_or_insert(next.now, models.size)
-      steps.add(number)
+      if models[from].ready().has(thread) { steps.add(number) }
       if number == models.size {
         models.push(next)
         distances.push(distances[from] + 1)
@@ -328,7 +329,7 @@ pub fn Model.explore(self, max_states: Int) -> Finding {
     var later = List<Model>()
     for model in round {
       if model.ready().is_empty() { can_finish = true }
-      for thread in model.ready() {
+      for thread in model.movers() {
         var next = copy model
         next.step(thread)
         if not seen.has(next.now) { later.push(next) }

@@ -3,7 +3,6 @@ part search_stuck, proofs/search, proofs/stuck
 
 import bytes
 import ./machine { State }
-import ./monitor { Rule }
 import ./program { Program }
 import ./runner { Plan }
 import ./schedule { Schedule }
@@ -65,7 +64,8 @@ fn replay_of(reached: Reached, last: Origin?) -> Plan {
 
 // This is none if the step fails.
 fn after_step(program: Program, state: State, thread: Int) -> State? {
-  proved require state.is_sound(program) and state.can_move(program, thread)
+  proved require state.is_sound(program)
+  proved require state.can_move(program, thread) or state.is_waiting(thread)
   claim (result is none) == state.goes_wrong(program, thread)
   claim if result is some(next) {
     next.is_after_step(state, program, thread) and next.is_sound(program)
@@ -138,26 +138,22 @@ fn is_bad_ending(program: Program, state: State) -> Bool {
 }
 
 // Goes breadth first, so a schedule that it finds is as short as any.
-fn try_every_schedule(program: Program, rule: Rule, max_bytes: Int) -> Verdict {
+fn try_every_schedule(program: Program, setting: Setting, max_bytes: Int) -> Verdict {
   claim if result is :safe(_, _) {
-    every schedule: List<Int> { survives(program, State(program, rule), schedule) }
+    every schedule: List<Int> { survives(program, State(program, setting.rule), schedule) }
   }
 
   claim if result is :safe(_, _) {
     every schedule: List<Int> {
-      has_none_stuck(program, after_schedule(program, State(program, rule), schedule))
+      has_none_stuck(program, after_schedule(program, State(program, setting.rule), schedule))
     }
   }
 
   claim if result is :stuck(plan, threads) {
-    are_just_the_stuck(
-      program,
-      runner.run_unwatched(program, Setting { rule }, plan).state,
-      threads,
-    )
+    are_just_the_stuck(program, runner.run_unwatched(program, setting, plan).state, threads)
   }
 
-  start = State(program, rule)
+  start = State(program, setting.rule)
   if is_bad_ending(program, start) { return :broken(Plan {}) }
   var reached: Reached = Map(), from = 0, used_bytes = 0, can_finish = false
   reached[bytes.encode(start)] = none
@@ -174,7 +170,7 @@ fn try_every_schedule(program: Program, rule: Rule, max_bytes: Int) -> Verdict {
 
     // Of two schedules that are as short, the one that switches threads less is easier to follow.
     previous = reached.value_at(from)?.thread
-    in_order = ready.sorted_by(each => each != previous)
+    in_order = state.movers(setting, ready).sorted_by(each => each != previous)
     for done, thread in in_order {
       invariant from < states.size and states[from] == state and states.has(start)
       invariant lists(reached, states) and are_well(program, states)
@@ -210,7 +206,7 @@ fn try_every_schedule(program: Program, rule: Rule, max_bytes: Int) -> Verdict {
   }
 
   plan = replay_of(reached, reached.value_at(stuck.at))
-  if runner.run_unwatched(program, Setting { rule }, plan).state != state_at(reached, stuck.at) {
+  if runner.run_unwatched(program, setting, plan).state != state_at(reached, stuck.at) {
     panic("a schedule leads to the state that it was found for")
   }
 
@@ -219,16 +215,15 @@ fn try_every_schedule(program: Program, rule: Rule, max_bytes: Int) -> Verdict {
 
 // Short runs come first, since their failures are easier to follow. But a `finally assert` can only
 // fail at the end of a run, so a second round follows each seed as far as it can afford to.
-fn breaking_seed(program: Program, rule: Rule, states: Size) -> Int? {
+fn breaking_seed(program: Program, setting: Setting, states: Size) -> Int? {
   for seed in 1..=seed_count(states) {
-    outcome =
-      runner.run_unwatched(program, Setting { rule }, Plan { seed, max_steps: steps_per_seed })
+    outcome = runner.run_unwatched(program, setting, Plan { seed, max_steps: steps_per_seed })
     if outcome.ending is :deadlocked | :failed(_) { return seed }
   }
 
   var seed = 1, steps_left = Int(states)
   while steps_left > steps_per_seed {
-    outcome = runner.run_unwatched(program, Setting { rule }, Plan { seed, max_steps: steps_left })
+    outcome = runner.run_unwatched(program, setting, Plan { seed, max_steps: steps_left })
     if outcome.ending is :deadlocked | :failed(_) { return seed }
     steps_left -= outcome.steps
     seed += 1
@@ -238,28 +233,24 @@ fn breaking_seed(program: Program, rule: Rule, states: Size) -> Int? {
 }
 
 // A search that runs out of room has only seen short schedules, so some long ones are tried too.
-pub fn search(program: Program, rule: Rule, max_bytes: Int) -> Verdict {
+pub fn search(program: Program, setting: Setting, max_bytes: Int) -> Verdict {
   // A program is never called safe if some schedule breaks it, or leaves a thread stuck.
   claim if result is :safe(_, _) {
-    every schedule: List<Int> { survives(program, State(program, rule), schedule) }
+    every schedule: List<Int> { survives(program, State(program, setting.rule), schedule) }
   }
 
   claim if result is :safe(_, _) {
     every schedule: List<Int> {
-      has_none_stuck(program, after_schedule(program, State(program, rule), schedule))
+      has_none_stuck(program, after_schedule(program, State(program, setting.rule), schedule))
     }
   }
 
   claim if result is :stuck(plan, threads) {
-    are_just_the_stuck(
-      program,
-      runner.run_unwatched(program, Setting { rule }, plan).state,
-      threads,
-    )
+    are_just_the_stuck(program, runner.run_unwatched(program, setting, plan).state, threads)
   }
 
-  verdict = try_every_schedule(program, rule, max_bytes)
+  verdict = try_every_schedule(program, setting, max_bytes)
   :undecided(states) = verdict else return verdict
-  seed = breaking_seed(program, rule, states) else return verdict
+  seed = breaking_seed(program, setting, states) else return verdict
   :broken(Plan { seed })
 }

@@ -1,7 +1,7 @@
 import ./parser
 
 fn verdict_on(source: Str, max_bytes: Int = 1_000_000) -> Verdict {
-  search(parser.parse(source), :mesa, max_bytes)
+  search(parser.parse(source), Setting { rule: :mesa }, max_bytes)
 }
 
 fn breaking_schedule(source: Str) -> Text? {
@@ -76,4 +76,21 @@ test "a seed is followed for as many steps as there was room for states" {
   :undecided(states) = verdict_on(source) else return
   expect runner.run_unwatched(parser.parse(source), Setting { rule: :mesa }, Plan { seed: 1 }).steps
     > states
+}
+
+const spurious = Setting { rule: :mesa, spurious: true }
+
+test "a thread that only a spurious wake-up could free is stuck" {
+  program =
+    parser.parse(`monitor m { condition c } thread a { enter m { wait c } } thread b { loop {} }`)
+  expect search(program, spurious, 1_000_000) == :stuck(Plan { chosen: Schedule.of([0, 0]) }, [0])
+}
+
+test "a seed finds a failure that needs a spurious wake-up, and is too deep for the search" {
+  program = parser.parse(
+    `monitor m { condition c } thread b { loop {} }`
+      + `thread a { repeat 50 {} enter m { wait c; assert false } }`
+  )
+  expect search(program, Setting { rule: :mesa }, 1000) is :undecided(_)
+  expect search(program, spurious, 1000) is :broken(Plan { seed: 1, .. })
 }

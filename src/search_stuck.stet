@@ -3,6 +3,8 @@
 // Any schedule can go on into a settled group: states that all lead to each other, and to no other.
 // A thread that's stuck stays stuck, so only those groups have to be looked at. The steps between
 // states are worked out again here, since keeping them could take as much memory as the states do.
+//
+// Luck is never counted on: however a state was reached, only steps that need no option lead on.
 part of search
 
 // `state` is a position among the states that were reached, and `parent` one among the visits.

@@ -12,3 +12,10 @@ pub fn Setting.heading(self) -> Text {
   if @spurious { text.add(" A waiter may wake without one.") }
   text
 }
+
+// As a command line gives it, such as `mesa --spurious`.
+pub fn Setting.written(self) -> Text {
+  var text = "{@rule.name}"
+  if @spurious { text.add(" --spurious") }
+  text
+}
