@@ -44,8 +44,8 @@ pub fn follow(teams: [Team], setting: Setting, seed: Int) {
   program = parser.parse(source_of(teams))
   var model = model_of(teams, setting)
   outcome = runner.run(program, setting, Plan { seed, max_steps: 200 }, (step, state) => {
-    expect model.movers().has(step.thread) and not model.is_deadlocked()
-    model.step(step.thread)
+    expect model.movers().has(step.move.thread) and not model.is_deadlocked()
+    model.step(step.move.thread, step.move.wakes)
     expect not model.now.has_failed
     expect_same(state, model)
     standing = state.standing(program)
@@ -63,10 +63,10 @@ fn expect_stuck(report: Str, program: Program, take model: Model, fewest_steps: 
   lines = report.lines()
   expect lines[1] == "  Stuck for good after {fewest_steps.with_noun("step", "steps")}."
   written = report.words().list().last() else panic("it ends with a schedule")
-  var chosen = schedule.parse(program, written.trim_chars("'")), steps = 0
-  while chosen.next() is some(thread) {
-    expect model.movers().has(thread)
-    model.step(thread)
+  var chosen = schedule.parse(program, model.setting, written.trim_chars("'")), steps = 0
+  while chosen.next() is some(move) {
+    expect model.movers().has(move.thread)
+    model.step(move.thread, move.wakes)
     steps += 1
   }
 

@@ -1,5 +1,5 @@
+import ./helpers { schedule_of }
 import ./parser
-import ./schedule
 
 const request = Request { file: copy "p".bytes, megabytes: 1 }
 const under_hoare = Setting { rule: :hoare }
@@ -64,7 +64,7 @@ test "no run fails that an undecided finding says was tried" (turns: Turns, max_
 
 test "a schedule that's too long to print is found again with the same memory" {
   program = parser.parse(`thread t[2] {}`)
-  plan = Plan { chosen: schedule.Schedule.of(List.filled_by(50_000, at => at % 2)) }
+  plan = Plan { chosen: schedule_of(List.filled_by(50_000, at => at % 2)) }
   expect replay_command(request, program, under_hoare, plan)
     == "wakeup compare p --memory 1 --watch hoare"
 }

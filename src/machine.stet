@@ -28,6 +28,9 @@ pub type State {
 
 pub State is Bytes
 
+// One step of a thread. If it's a signal, it may name the waiter to wake in place of the longest.
+pub data Move { thread: Int, wakes: Int? = none }
+
 // What a step did.
 pub type Event =
   | wrote(Slots, Write)
@@ -142,18 +145,53 @@ pub spec fn State.is_waiting(self, thread: Int) -> Bool {
   @monitors.any(monitor => monitor.has_waiter(thread))
 }
 
-// The threads that may be chosen for a step, in the order declared.
-pub fn State.movers(self, setting: Setting, take ready: List<Int>) -> List<Int> {
-  claim every thread: Int {
-    result.has(thread) == ((old ready).has(thread) or (setting.spurious and @is_waiting(thread)))
+// Whether a move can be made with both options.
+pub spec fn State.can_make(self, program: Program, move: Move) -> Bool {
+  if move.wakes is some(waiter) {
+    @can_move(program, move.thread) and @signals_to(program, move.thread, waiter)
+  } else {
+    @can_move(program, move.thread) or @is_waiting(move.thread)
+  }
+}
+
+pub spec fn State.allows(self, program: Program, setting: Setting, move: Move) -> Bool {
+  @can_make(program, move)
+    and (setting.any_waiter or move.wakes is none)
+    and (setting.spurious or @can_move(program, move.thread))
+}
+
+// The waiters on the condition that a thread's next statement signals, if it's a signal.
+fn State.signaled_queue(self, program: Program, thread: Int) -> [Int] {
+  claim every waiter: Int { result.has(waiter) == @signals_to(program, thread, waiter) }
+
+  :signal(monitor, condition) = @statement_of(program, thread).action else return []
+  slot = @slot_of(thread, condition) else return []
+  @monitors[monitor].conditions[slot]
+}
+
+// Every move that a setting allows, by thread in the order declared. A signal's plain step comes
+// first, and then one that names each of its waiters, from the longest.
+pub fn State.moves(self, program: Program, setting: Setting, ready: [Int]) -> List<Move> {
+  proved require every thread: Int { ready.has(thread) == @can_move(program, thread) }
+  claim every move: Move { result.has(move) == @allows(program, setting, move) }
+
+  var moves = ready.map(thread => Move { thread })
+  if setting.any_waiter {
+    for thread in ready {
+      for waiter in @signaled_queue(program, thread) { moves.push(Move { thread, wakes: waiter }) }
+    }
   }
 
-  if not setting.spurious { return ready }
-  for monitor in @monitors {
-    for queue in monitor.conditions { ready.extend(queue) }
+  if setting.spurious {
+    for monitor in @monitors {
+      for queue in monitor.conditions {
+        for thread in queue { moves.push(Move { thread }) }
+      }
+    }
   }
 
-  ready.sorted()
+  if moves.size > ready.size { moves.sort_by(move => move.thread) }
+  moves
 }
 
 pub fn State.statement_of(self, program: Program, thread: Int) -> read Statement {
@@ -216,7 +254,8 @@ fn check(assertion: Assertion, memory: Memory) {
   if not assertion.condition.is_true(memory) { fail assertion }
 }
 
-fn State.perform(edit self, program: Program, thread: Int, statement: Statement) -> Event {
+fn State.perform(edit self, program: Program, move: Move, statement: Statement) -> Event {
+  thread = move.thread
   event: Event = match statement.action {
     :assign(target, value) => @write(thread, target, @work_out(thread, target, value))
     :update(target, value) => {
@@ -278,7 +317,7 @@ fn State.perform(edit self, program: Program, thread: Int, statement: Statement)
     }
     :signal(monitor, condition) => {
       slot = condition.slot(@memory(thread))
-      woken = @monitors[monitor].signal(slot, @rule)
+      woken = @monitors[monitor].signal(slot, @rule, move.wakes)
 
       // Whoever has the monitor now goes on, whether that's the signaler or the waiter.
       @admit_occupant(program, monitor)
@@ -310,14 +349,15 @@ fn blaming<T>(source: Source, thread: Int?, work: fn() -> T fails Assertion | Fa
 }
 
 // Moves a thread that's ready, or wakes one that waits on a condition.
-pub fn State.step(edit self, program: Program, thread: Int) -> Event {
-  proved require @is_sound(program) and (@can_move(program, thread) or @is_waiting(thread))
-  claim fails == (old self).goes_wrong(program, thread)
+pub fn State.step(edit self, program: Program, move: Move) -> Event {
+  proved require @is_sound(program) and @can_make(program, move)
+  claim fails == (old self).goes_wrong(program, move.thread)
   claim if fails { self == old self }
-  claim if succeeds { @is_after_step(old self, program, thread) }
+  claim if succeeds { @is_after_step(old self, program, move) }
   claim if succeeds { @is_sound(program) }
-  claim if succeeds { @has_no_stray_effect(old self, program, thread) }
+  claim if succeeds { @has_no_stray_effect(old self, program, move.thread) }
 
+  thread = move.thread
   statement = program.body_of(thread).code[@threads[thread].at]
   if statement.action is :wait(monitor, _) and @monitors[monitor].signaled.has(thread) {
     got_in = @monitors[monitor].enter_again(thread)
@@ -335,7 +375,7 @@ pub fn State.step(edit self, program: Program, thread: Int) -> Event {
     panic("only its occupant is active inside a monitor")
   }
 
-  blaming(statement.source, thread, () => @perform(program, thread, statement))
+  blaming(statement.source, thread, () => @perform(program, move, statement))
 }
 
 pub fn State.check_final_assertions(self, program: Program) {

@@ -4,8 +4,11 @@ import ./parser
 fn run_to_end(source: Str, first_moves: [Int] = [], rule: Rule = :mesa) -> State {
   program = parser.parse(source)
   var state = State(program, rule)
-  for thread in first_moves { _ = state.step(program, thread) }
-  while state.standing(program) is :running(ready) { _ = state.step(program, ready[0]) }
+  for thread in first_moves { _ = state.step(program, Move { thread }) }
+  while state.standing(program) is :running(ready) {
+    _ = state.step(program, Move { thread: ready[0] })
+  }
+
   if state.standing(program) is :finished { state.check_final_assertions(program) }
   state
 }
@@ -56,7 +59,7 @@ test "a failure names its thread and its statement" {
 fn standing_after(source: Str, moves: [Int], rule: Rule = :mesa) -> Standing {
   program = parser.parse(source)
   var state = State(program, rule)
-  for thread in moves { _ = state.step(program, thread) }
+  for thread in moves { _ = state.step(program, Move { thread }) }
   state.standing(program)
 }
 

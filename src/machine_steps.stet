@@ -2,11 +2,12 @@
 // `self` is the state after `thread` has taken a step from `before`.
 part of machine
 
-pub spec fn State.is_after_step(self, before: State, program: Program, thread: Int) -> Bool {
+pub spec fn State.is_after_step(self, before: State, program: Program, move: Move) -> Bool {
+  thread = move.thread
   before.action_of(program, thread) is some(action)
     and @rule == before.rule
     and @semaphores_follow(before, thread, action)
-    and @monitors_follow(before, thread, action)
+    and @monitors_follow(before, move, action)
     and @threads_follow(before, program, thread, action)
 }
 
@@ -28,6 +29,15 @@ spec fn code_of(program: Program, thread: Int) -> [Statement] {
 // The semaphore or the condition that a statement names, once its index is worked out.
 fn State.slot_of(self, thread: Int, reference: Reference) -> Size? {
   reference.slot(@memory(thread)) catch _ { none }
+}
+
+// Whether a thread's next statement is a signal on a condition where `waiter` waits.
+spec fn State.signals_to(self, program: Program, thread: Int, waiter: Int) -> Bool {
+  @action_of(program, thread) is some(:signal(number, condition))
+    and @slot_of(thread, condition) is some(slot)
+    and @monitors.get(number) is some(monitor)
+    and monitor.conditions.get(slot) is some(waiters)
+    and waiters.has(waiter)
 }
 
 spec fn differs_only_at<T: Exact + Equal>(after: [T], before: [T], at: Int) -> Bool {
@@ -65,7 +75,8 @@ spec fn keeps_its_threads(now: Monitor, was: Monitor, thread: Int, action: Actio
 }
 
 // A monitor is changed only by a statement that names it, and under the rule that was chosen.
-spec fn State.monitors_follow(self, before: State, thread: Int, action: Action) -> Bool {
+spec fn State.monitors_follow(self, before: State, move: Move, action: Action) -> Bool {
+  thread = move.thread
   monitor = monitor_named(action) else return @monitors == before.monitors
   if not differs_only_at(@monitors, before.monitors, monitor) { return false }
   now = @monitors[monitor]
@@ -77,11 +88,9 @@ spec fn State.monitors_follow(self, before: State, thread: Int, action: Action) 
     :wait(_, condition) =>
       before.slot_of(thread, condition) is some(slot) and now.is_after_wait(was, slot)
     :signal(_, condition) => before.slot_of(thread, condition) is some(slot)
-      and was.conditions.get(slot) is some(waiters)
-      and now.is_after_waking(was, slot, waiters[..min(waiters.size, 1)], before.rule)
+      and now.is_after_signal(was, slot, move.wakes, before.rule)
     :broadcast(_, condition) => before.slot_of(thread, condition) is some(slot)
-      and was.conditions.get(slot) is some(waiters)
-      and now.is_after_waking(was, slot, waiters, before.rule)
+      and now.is_after_broadcast(was, slot, before.rule)
     else => now.is_after_leave(was)
   }
 }

@@ -19,6 +19,7 @@ type Command =
 
 data RunOptions {
   signal: Rule = :mesa,  // whether a signal hands the monitor over, or only makes a waiter ready
+  any_waiter: Bool,      // let a signal wake any waiter, which a schedule names as in boss@t.2
   spurious: Bool,        // let a waiter wake with no signal
   schedule: Text?,       // move these threads first, as in consumer.0:3,producer
   seed: Int?,            // then pick threads at random (with no --schedule, 1 by default)
@@ -66,14 +67,18 @@ fn exit_for(ending: Ending) -> Exit {
   match ending {
     :finished => :all_well
     :deadlocked | :failed(_) => :found_bug
-    :cannot_move(_) => :bad_input
+    :cannot_move(_) | :cannot_wake(_, _) => :bad_input
     :out_of_schedule | :out_of_steps => :undecided
   }
 }
 
+fn RunOptions.setting(self) -> Setting {
+  Setting { rule: @signal, any_waiter: @any_waiter, spurious: @spurious }
+}
+
 fn plan_for(program: Program, options: RunOptions) -> Plan {
   text = options.schedule else return Plan { seed: options.seed else 1, max_steps: options.steps }
-  chosen = schedule.parse(program, text) catch e {
+  chosen = schedule.parse(program, options.setting(), text) catch e {
     fail BadInput { message: "--schedule: {e.message}" }
   }
 
@@ -157,8 +162,7 @@ fn main() -> u8 {
     exit = match command {
       :run(file, options) => {
         program = load(file)
-        setting = Setting { rule: options.signal, spurious: options.spurious }
-        run(program, setting, plan_for(program, options), options.quiet, print)
+        run(program, options.setting(), plan_for(program, options), options.quiet, print)
       }
       :compare(file, options) => compare(file, options, print)
     }

@@ -511,3 +511,70 @@ test "a failure that needs a spurious wake-up can be watched however long its sc
     expect_replays("p", "--spurious")
   })
 }
+
+const three_waiters: List<Str> = [
+  `monitor m { condition c }`,
+  `thread t[3] { enter m { wait c } }`,
+  `thread boss { enter m { signal c; broadcast c } }`,
+]
+
+test "a signal wakes the waiter that's named, and the others keep their order" with scenarios {
+  command = "run three.wake --signal hoare --any-waiter --spurious --schedule t.0:2,t.1:2,t.2:2,boss,boss@t.1,t.0"
+  expect_output(command, three_waiters, exit_code: 3, [
+    "Under hoare, a signal hands the monitor over at once. It may wake any waiter. A waiter may wake without one.",
+    "",
+    "start",
+    "        ready [t.0 t.1 t.2 boss]",
+    "        m: free, entry [], urgent [], c []",
+    "   1  t.0, line 2: enter m  -> gets in",
+    "        ready [t.0 t.1 t.2 boss]",
+    "        m: t.0 inside, entry [], urgent [], c []",
+    "   2  t.0, line 2: wait c  -> sleeps, and m is free",
+    "        ready [t.1 t.2 boss]",
+    "        m: free, entry [], urgent [], c [t.0]",
+    "   3  t.1, line 2: enter m  -> gets in",
+    "        ready [t.1 t.2 boss]",
+    "        m: t.1 inside, entry [], urgent [], c [t.0]",
+    "   4  t.1, line 2: wait c  -> sleeps, and m is free",
+    "        ready [t.2 boss]",
+    "        m: free, entry [], urgent [], c [t.0 t.1]",
+    "   5  t.2, line 2: enter m  -> gets in",
+    "        ready [t.2 boss]",
+    "        m: t.2 inside, entry [], urgent [], c [t.0 t.1]",
+    "   6  t.2, line 2: wait c  -> sleeps, and m is free",
+    "        ready [boss]",
+    "        m: free, entry [], urgent [], c [t.0 t.1 t.2]",
+    "   7  boss, line 3: enter m  -> gets in",
+    "        ready [boss]",
+    "        m: boss inside, entry [], urgent [], c [t.0 t.1 t.2]",
+    "   8  boss, line 3: signal c  -> hands m to t.1",
+    "        ready [t.1]",
+    "        m: t.1 inside, entry [], urgent [boss], c [t.0 t.2]",
+    "   9  t.0, line 2: wait c  -> wakes with no signal, and joins the entry queue",
+    "        ready [t.1]",
+    "        m: t.1 inside, entry [t.0], urgent [boss], c [t.2]",
+    "",
+    "Stopped after 9 steps, where the schedule ends.",
+  ])
+}
+
+test "a signal can't wake a thread that isn't waiting" with scenarios {
+  command = "run three.wake --any-waiter --schedule t.0:2,boss,boss@t.2 -q"
+  expect_output(command, three_waiters, exit_code: 2, [
+    "The schedule can't go on after 3 steps: boss can't wake t.2.",
+  ])
+}
+
+test "a waiter can only be named with --any-waiter, and for one step" with scenarios {
+  with_program(lines(three_waiters), () => {
+    expect run_command("run p --spurious --schedule boss@t.2") == CommandResult {
+      exit_code: 2,
+      stderr: "wakeup: --schedule: in `boss@t.2`, `@` needs --any-waiter\n",
+    }
+
+    expect run_command("run p --any-waiter --schedule boss@t.2:2") == CommandResult {
+      exit_code: 2,
+      stderr: "wakeup: --schedule: in `boss@t.2:2`, `@` is one step, and takes no count\n",
+    }
+  })
+}

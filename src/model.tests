@@ -85,6 +85,15 @@ pub fn Model.movers(self) -> List<Int> {
   })
 }
 
+// The waiters that a thread's next step may wake in place of the longest.
+pub fn Model.later_waiters(self, thread: Int) -> List<Int> {
+  if not @setting.any_waiter or @place_of(thread) is not none { return [] }
+  :signal(m, c) = @ops(thread)[@now.threads[thread].at] else return []
+  index = @index(thread, c) catch _ { return [] }
+  waiters = @queue(:condition(m, index))
+  waiters.filter(waiter => waiter != waiters[0])
+}
+
 pub fn Model.is_deadlocked(self) -> Bool { @ready().is_empty() and not @now.aside.is_empty() }
 
 pub fn Model.is_broken(self) -> Bool {
@@ -201,7 +210,7 @@ fn Model.pass_braces(edit self, thread: Int) {
   }
 }
 
-fn Model.run_line(edit self, thread: Int) {
+fn Model.run_line(edit self, thread: Int, chosen: Int?) {
   line = @now.threads[thread].at
   op = copy @ops(thread)[line]
   @now.threads[thread].at += 1
@@ -221,6 +230,7 @@ fn Model.run_line(edit self, thread: Int) {
     }
     :enter(m) => @set_aside(thread, :entry(m))
     :wait(m, c) => @set_aside(thread, :condition(m, @index(thread, c)))
+    :signal(m, _) if chosen is some(waiter) => @wake(thread, m, [waiter])
     :signal(m, c) => @wake(thread, m, @queue(:condition(m, @index(thread, c))).first_items(1))
     :broadcast(m, c) => @wake(thread, m, @queue(:condition(m, @index(thread, c))))
     :begin_if(test) | :begin_while(test) => if @value(thread, test) == 0 {
@@ -236,12 +246,12 @@ fn Model.run_line(edit self, thread: Int) {
   }
 }
 
-pub fn Model.step(edit self, thread: Int) {
+pub fn Model.step(edit self, thread: Int, chosen: Int? = none) {
   if @place_of(thread) is some(:signaled(m) | :condition(m, _)) {
     @release(thread)
     @set_aside(thread, :entry(m))
   } else {
-    @run_line(thread) catch _ { @now.has_failed = true }
+    @run_line(thread, chosen) catch _ { @now.has_failed = true }
   }
 
   for m in 0..2 {

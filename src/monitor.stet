@@ -77,18 +77,38 @@ pub spec fn Monitor.is_after_wait(self, before: Monitor, condition: Size) -> Boo
     and @conditions[condition] == before.conditions[condition] + [waiter]
 }
 
-// `woken` are the waiters that a signal or a broadcast takes from the front of a condition's queue.
-pub spec fn Monitor.is_after_waking(
+// A signal wakes the chosen waiter, or else the longest, and the others keep their order.
+pub spec fn Monitor.is_after_signal(
+  self,
+  before: Monitor,
+  condition: Size,
+  chosen: Int?,
+  rule: Rule,
+) -> Bool {
+  waiters = before.conditions.get(condition) else return false
+  woken = (chosen else waiters.first()) else return self == before
+  @has_woken(before, condition, [woken], rule)
+    and waiters.find(woken) is some(at)
+    and @conditions[condition] == waiters.without(at)
+}
+
+pub spec fn Monitor.is_after_broadcast(self, before: Monitor, condition: Size, rule: Rule) -> Bool {
+  waiters = before.conditions.get(condition) else return false
+  if waiters.is_empty() { return self == before }
+  @has_woken(before, condition, waiters, rule) and @conditions[condition].is_empty()
+}
+
+// Where the signaler and the waiters that it took from a condition's queue have gone.
+spec fn Monitor.has_woken(
   self,
   before: Monitor,
   condition: Size,
   woken: [Int],
   rule: Rule,
 ) -> Bool {
-  if woken.is_empty() { return self == before }
   signaler = before.occupant else return false
-  @changes_only_condition(before, condition)
-    and before.conditions[condition] == woken + @conditions[condition]
+  not woken.is_empty()
+    and @changes_only_condition(before, condition)
     and @entry == before.entry
     and match rule {
       :hoare => @occupant == woken[0]
@@ -219,19 +239,20 @@ pub fn Monitor.wait(edit self, condition: Size) {
   @leave()
 }
 
-// The occupant wakes the condition's first waiter, and gets its number.
-pub fn Monitor.signal(edit self, condition: Size, rule: Rule) -> Int? {
+// The occupant wakes the chosen waiter, or else the condition's first, and gets its number.
+pub fn Monitor.signal(edit self, condition: Size, rule: Rule, chosen: Int? = none) -> Int? {
   require @occupant is not none, condition < @conditions.size
-  claim result == (old @conditions)[condition].first()
+  claim result == (chosen else (old @conditions)[condition].first())
 
   // A signal with no waiter is lost.
   claim if result is none { self == old self }
-  claim if result is some(woken) { @is_after_waking(old self, condition, [woken], rule) }
+  claim @is_after_signal(old self, condition, chosen, rule)
   claim every thread: Int { @places(thread) == (old self).places(thread) }
 
   signaler = @occupant else panic("the monitor is occupied")
-  if @conditions[condition].is_empty() { return none }
-  woken = @conditions[condition].remove(0)
+  woken = try (chosen else @conditions[condition].first())
+  at = @conditions[condition].find(woken) else panic("the chosen thread waits on the condition")
+  _ = @conditions[condition].remove(at)
   match rule {
     :hoare => {
       @urgent.push(signaler)
@@ -249,7 +270,7 @@ pub fn Monitor.broadcast(edit self, condition: Size, rule: Rule) -> List<Int> {
   require @occupant is not none, condition < @conditions.size
   claim result == (old @conditions)[condition] and @conditions[condition].is_empty()
   claim if result.is_empty() { self == old self }
-  claim @is_after_waking(old self, condition, result, rule)
+  claim @is_after_broadcast(old self, condition, rule)
   claim every thread: Int { @places(thread) == (old self).places(thread) }
 
   signaler = @occupant else panic("the monitor is occupied")

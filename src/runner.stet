@@ -1,13 +1,13 @@
 // Runs a program under one schedule.
 import random
-import ./machine { Event, Failure, State }
+import ./machine { Event, Failure, Move, State }
 import ./program { Program, Source }
 import ./schedule { Schedule }
 import ./setting { Setting }
 
 // The chosen threads move first. Then the seed picks, and with no seed the run stops.
 pub data Plan { chosen: Schedule = Schedule.of([]), seed: Int? = none, max_steps: Size? = none }
-pub data Step { number: Int, thread: Int, source: Source, event: Event }
+pub data Step { number: Int, move: Move, source: Source, event: Event }
 
 pub type Ending =
   | finished
@@ -16,9 +16,19 @@ pub type Ending =
   | out_of_schedule
   | out_of_steps
   | cannot_move(thread: Int)
+  | cannot_wake(thread: Int, waiter: Int)
 
 // A step that fails is counted.
 pub data Outcome { ending: Ending, steps: Int, state: State }
+
+// Why a chosen move isn't among those that can be made.
+fn refusal(move: Move, moves: [Move]) -> Ending {
+  if move.wakes is some(waiter) and moves.has(Move { thread: move.thread }) {
+    :cannot_wake(move.thread, waiter)
+  } else {
+    :cannot_move(move.thread)
+  }
+}
 
 pub fn run<E>(
   program: Program,
@@ -60,29 +70,29 @@ pub fn run<E>(
           return Outcome { ending: :failed(failure), steps, state }
         }
 
-        ending: Ending = if chosen is some(thread) { :cannot_move(thread) } else { :finished }
+        ending: Ending = if chosen is some(move) { :cannot_move(move.thread) } else { :finished }
         return Outcome { ending, steps, state }
       }
     }
 
     if steps == plan.max_steps { return Outcome { ending: :out_of_steps, steps, state } }
-    movers = state.movers(setting, ready)
-    thread = chosen else {
+    moves = state.moves(program, setting, ready)
+    move = chosen else {
       edit picker = rng else return Outcome { ending: :out_of_schedule, steps, state }
-      movers[picker.below(movers.size)]
+      moves[picker.below(moves.size)]
     }
 
-    if not movers.has(thread) {
-      return Outcome { ending: :cannot_move(thread), steps, state }
+    if not moves.has(move) {
+      return Outcome { ending: refusal(move, moves), steps, state }
     }
 
     steps += 1
-    source = state.statement_of(program, thread).source
-    event = state.step(program, thread) catch failure {
+    source = state.statement_of(program, move.thread).source
+    event = state.step(program, move) catch failure {
       return Outcome { ending: :failed(failure), steps, state }
     }
 
-    watch(Step { number: steps, thread, source, event }, state)
+    watch(Step { number: steps, move, source, event }, state)
   }
 }
 

@@ -2,7 +2,7 @@
 part search_stuck, proofs/search, proofs/stuck
 
 import bytes
-import ./machine { State }
+import ./machine { Move, State }
 import ./program { Program }
 import ./runner { Plan }
 import ./schedule { Schedule }
@@ -35,7 +35,7 @@ pub const steps_per_seed = 5000
 pub fn seed_count(states: Size) -> Int { states.ceil_div(steps_per_seed) }
 
 // The step that first led to a state, from the one at position `from`.
-data Origin { from: Size, thread: Int }
+data Origin { from: Size, move: Move }
 
 // The states that have been reached, in order, so this is also the search's queue. Whole states are
 // compared, and not hashes, so none is skipped by mistake.
@@ -53,26 +53,25 @@ fn ready_threads(program: Program, state: State) -> List<Int> {
 }
 
 fn replay_of(reached: Reached, last: Origin?) -> Plan {
-  var threads = List<Int>(), step = last
+  var moves = List<Move>(), step = last
   while step is some(origin) {
-    threads.push(origin.thread)
+    moves.push(origin.move)
     step = reached.value_at(origin.from)
   }
 
-  Plan { chosen: Schedule.of(threads.reversed()) }
+  Plan { chosen: Schedule.of(moves.reversed()) }
 }
 
 // This is none if the step fails.
-fn after_step(program: Program, state: State, thread: Int) -> State? {
-  proved require state.is_sound(program)
-  proved require state.can_move(program, thread) or state.is_waiting(thread)
-  claim (result is none) == state.goes_wrong(program, thread)
+fn after_step(program: Program, state: State, move: Move) -> State? {
+  proved require state.is_sound(program) and state.can_make(program, move)
+  claim (result is none) == state.goes_wrong(program, move.thread)
   claim if result is some(next) {
-    next.is_after_step(state, program, thread) and next.is_sound(program)
+    next.is_after_step(state, program, move) and next.is_sound(program)
   }
 
   var next = copy state
-  _ = next.step(program, thread) catch _ { return none }
+  _ = next.step(program, move) catch _ { return none }
   next
 }
 
@@ -86,14 +85,15 @@ spec fn survives(program: Program, state: State, schedule: [Int]) -> Bool {
   if not state.is_sound(program) or ends_badly(program, state) { return false }
   thread = schedule.first() else return true
   if not state.can_move(program, thread) { return true }
-  after_step(program, state, thread) is some(next) and survives(program, next, schedule[1..])
+  after_step(program, state, Move { thread }) is some(next)
+    and survives(program, next, schedule[1..])
 }
 
 // This is none if the thread can't move, or its step fails.
 spec fn successor(program: Program, state: State, thread: Int) -> State? {
   if not 0 <= thread < state.threads.size { return none }
   if not state.is_sound(program) or not state.can_move(program, thread) { return none }
-  after_step(program, state, thread)
+  after_step(program, state, Move { thread })
 }
 
 // The state after these threads have moved in turn, up to the first that can't.
@@ -169,16 +169,16 @@ fn try_every_schedule(program: Program, setting: Setting, max_bytes: Int) -> Ver
     ready: List<Int> = if standing is :running(threads) { threads } else { [] }
 
     // Of two schedules that are as short, the one that switches threads less is easier to follow.
-    previous = reached.value_at(from)?.thread
-    in_order = state.movers(setting, ready).sorted_by(each => each != previous)
-    for done, thread in in_order {
+    previous = reached.value_at(from)?.move.thread
+    in_order = state.moves(program, setting, ready).sorted_by(each => each.thread != previous)
+    for done, move in in_order {
       invariant from < states.size and states[from] == state and states.has(start)
       invariant lists(reached, states) and are_well(program, states)
       invariant every at in 0..from { is_explored(program, states[at], states) }
-      invariant every at in 0..done { steps_into(program, state, in_order[at], states) }
+      invariant every at in 0..done { steps_into(program, state, in_order[at].thread, states) }
 
-      origin = Origin { from, thread }
-      next = after_step(program, state, thread) else return :broken(replay_of(reached, origin))
+      origin = Origin { from, move }
+      next = after_step(program, state, move) else return :broken(replay_of(reached, origin))
       key = bytes.encode(next)
       prove bytes.try_decode<State>(key) == next
       prove if reached.has(key) { states.has(next) }

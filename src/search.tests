@@ -1,3 +1,4 @@
+import ./helpers { schedule_of }
 import ./parser
 
 fn verdict_on(source: Str, max_bytes: Int = 1_000_000) -> Verdict {
@@ -83,7 +84,7 @@ const spurious = Setting { rule: :mesa, spurious: true }
 test "a thread that only a spurious wake-up could free is stuck" {
   program =
     parser.parse(`monitor m { condition c } thread a { enter m { wait c } } thread b { loop {} }`)
-  expect search(program, spurious, 1_000_000) == :stuck(Plan { chosen: Schedule.of([0, 0]) }, [0])
+  expect search(program, spurious, 1_000_000) == :stuck(Plan { chosen: schedule_of([0, 0]) }, [0])
 }
 
 test "a seed finds a failure that needs a spurious wake-up, and is too deep for the search" {

@@ -110,7 +110,7 @@ fn stuck_beyond(
     }
 
     walk.visits[walk.current].next_thread = thread + 1
-    next = after_step(program, state, thread) else panic("no step fails")
+    next = after_step(program, state, Move { thread }) else panic("no step fails")
     at = reached.position(bytes.encode(next)) else panic("every state was reached")
     prove states[at] == next
     proof stuck_stays_stuck(program, state, thread, next)

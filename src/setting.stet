@@ -3,12 +3,14 @@ import ./monitor { Rule }
 
 pub data Setting {
   rule: Rule,
-  spurious: Bool = false,  // A waiter may wake with no signal.
+  any_waiter: Bool = false,  // A signal may wake any waiter, and not just the longest.
+  spurious: Bool = false,    // A waiter may wake with no signal.
 }
 
 // The sentences that begin a run, or a finding.
 pub fn Setting.heading(self) -> Text {
   var text = "Under {@rule.name}, {@rule.meaning}."
+  if @any_waiter { text.add(" It may wake any waiter.") }
   if @spurious { text.add(" A waiter may wake without one.") }
   text
 }
@@ -16,6 +18,7 @@ pub fn Setting.heading(self) -> Text {
 // As a command line gives it, such as `mesa --spurious`.
 pub fn Setting.written(self) -> Text {
   var text = "{@rule.name}"
+  if @any_waiter { text.add(" --any-waiter") }
   if @spurious { text.add(" --spurious") }
   text
 }

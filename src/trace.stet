@@ -111,6 +111,6 @@ pub fn start(program: Program, rule: Rule) -> Text {
 
 pub fn step(program: Program, taken: Step, after: State) -> Text {
   number = "{taken.number}".pad_start(4)
-  statement = located(program, taken.thread, taken.source)
+  statement = located(program, taken.move.thread, taken.source)
   "{number}  {statement}  -> {effect(program, after, taken.event)}\n" + queues(program, after)
 }

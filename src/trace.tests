@@ -1,6 +1,6 @@
+import ./helpers { schedule_of }
 import ./parser
 import ./runner { Plan }
-import ./schedule { Schedule }
 import ./setting { Setting }
 
 fn steps_of(source: Str, rule: Rule, chosen: [Int]) -> List<Text> {
@@ -9,7 +9,7 @@ fn steps_of(source: Str, rule: Rule, chosen: [Int]) -> List<Text> {
   _ = runner.run(
     program,
     Setting { rule },
-    Plan { chosen: Schedule.of(chosen) },
+    Plan { chosen: schedule_of(chosen) },
     (taken, after) => { steps.push(step(program, taken, after)) },
   )
 

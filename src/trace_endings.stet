@@ -83,6 +83,10 @@ pub fn ending(program: Program, outcome: Outcome) -> Text {
       reason = waits(program, state).get(thread) else "has finished"
       ("The schedule can't go on {after}: {program.threads[thread].name} {reason}.", [])
     }
+    :cannot_wake(thread, waiter) => {
+      reason = "can't wake {program.threads[waiter].name}"
+      ("The schedule can't go on {after}: {program.threads[thread].name} {reason}.", [])
+    }
   }
 
   report(headline, details)

@@ -1,13 +1,13 @@
+import ./helpers { schedule_of }
 import ./parser
 import ./runner { Plan }
-import ./schedule { Schedule }
 import ./setting { Setting }
 
 fn ending_of(source: Str, chosen: [Int]) -> Text {
   program = parser.parse(source)
   ending(
     program,
-    runner.run_unwatched(program, Setting { rule: :hoare }, Plan { chosen: Schedule.of(chosen) }),
+    runner.run_unwatched(program, Setting { rule: :hoare }, Plan { chosen: schedule_of(chosen) }),
   )
 }
 

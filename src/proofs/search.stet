@@ -14,7 +14,7 @@ spec fn are_well(program: Program, states: [State]) -> Bool {
 spec fn steps_into(program: Program, state: State, thread: Int, states: [State]) -> Bool {
   state.is_sound(program)
     and state.can_move(program, thread)
-    and after_step(program, state, thread) is some(next)
+    and after_step(program, state, Move { thread }) is some(next)
     and states.has(next)
 }
 
@@ -30,7 +30,7 @@ proof fn nothing_escapes(program: Program, states: [State], state: State, schedu
   claim survives(program, state, schedule)
 
   thread = schedule.first() else return
-  if state.can_move(program, thread) and after_step(program, state, thread) is some(next) {
+  if state.can_move(program, thread) and after_step(program, state, Move { thread }) is some(next) {
     nothing_escapes(program, states, next, schedule[1..])
   }
 }

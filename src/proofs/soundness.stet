@@ -1,11 +1,11 @@
 // Why a step keeps a state sound. This uses only what the step claims, and not its code.
 part of machine
 
-proof fn step_keeps_soundness(before: State, after: State, program: Program, thread: Int) {
-  require before.is_sound(program), before.can_move(program, thread)
-  require after.is_after_step(before, program, thread)
+proof fn step_keeps_soundness(before: State, after: State, program: Program, move: Move) {
+  require before.is_sound(program), before.can_make(program, move)
+  require after.is_after_step(before, program, move)
 
-  about after.is_after_step(before, program, thread)
+  about after.is_after_step(before, program, move)
   claim after.is_sound(program)
 
   prove every at, monitor in after.monitors {
@@ -13,11 +13,11 @@ proof fn step_keeps_soundness(before: State, after: State, program: Program, thr
       holds_rightly(monitor, at, other, after.statement_at(program, other))
     }
   } by {
-    step_keeps_monitor(before, after, program, thread, at, other)
+    step_keeps_monitor(before, after, program, move, at, other)
   }
 
   prove every other: Int { after.queues_rightly(other, after.action_of(program, other)) } by {
-    step_keeps_semaphores(before, after, program, thread, other)
+    step_keeps_semaphores(before, after, program, move, other)
   }
 }
 
@@ -25,15 +25,16 @@ proof fn step_keeps_monitor(
   before: State,
   after: State,
   program: Program,
-  thread: Int,
+  move: Move,
   at: Int,
   other: Int,
 ) {
-  require before.is_sound(program), before.can_move(program, thread)
-  require after.is_after_step(before, program, thread)
+  require before.is_sound(program), before.can_make(program, move)
+  require after.is_after_step(before, program, move)
   require 0 <= at < after.monitors.size
   claim holds_rightly(after.monitors[at], at, other, after.statement_at(program, other))
 
+  thread = move.thread
   action = before.action_of(program, thread) else return
   was = before.monitors[at]
   now = after.monitors[at]
@@ -63,7 +64,7 @@ proof fn step_keeps_monitor(
   } else if is_through {
     // One that another monitor or a semaphore lets through wasn't at a statement of this monitor's.
     if monitor_named(action) is some(elsewhere) {
-      waiter_is_admitted(before, after, program, thread, elsewhere, other)
+      waiter_is_admitted(before, after, program, move, elsewhere, other)
     } else {
       prove before.queues_rightly(other, before.action_of(program, other))
       prove before.action_of(program, other) is some(:down(_))
@@ -111,13 +112,14 @@ proof fn step_keeps_semaphores(
   before: State,
   after: State,
   program: Program,
-  thread: Int,
+  move: Move,
   other: Int,
 ) {
-  require before.is_sound(program), before.can_move(program, thread)
-  require after.is_after_step(before, program, thread)
+  require before.is_sound(program), before.can_make(program, move)
+  require after.is_after_step(before, program, move)
   claim after.queues_rightly(other, after.action_of(program, other))
 
+  thread = move.thread
   action = before.action_of(program, thread) else return
   had = before.times_queued(other)
   has = after.times_queued(other)
@@ -139,7 +141,7 @@ proof fn step_keeps_semaphores(
   } else {
     prove has == had
     if other != thread and is_through and monitor_named(action) is some(monitor) {
-      waiter_is_admitted(before, after, program, thread, monitor, other)
+      waiter_is_admitted(before, after, program, move, monitor, other)
     }
   }
 
@@ -152,16 +154,16 @@ proof fn waiter_is_admitted(
   before: State,
   after: State,
   program: Program,
-  thread: Int,
+  move: Move,
   monitor: Size,
   other: Int,
 ) {
-  require before.is_sound(program), before.can_move(program, thread)
-  require after.is_after_step(before, program, thread)
-  require other != thread
-  require before.action_of(program, thread) is some(action)
+  require before.is_sound(program), before.can_make(program, move)
+  require after.is_after_step(before, program, move)
+  require other != move.thread
+  require before.action_of(program, move.thread) is some(action)
     and monitor_named(action) == monitor
-    and after.lets_through(before, thread, action, other)
+    and after.lets_through(before, move.thread, action, other)
   claim before.action_of(program, other) is some(its) and monitor_named(its) == monitor
 
   was = before.monitors[monitor]
