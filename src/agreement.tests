@@ -6,7 +6,7 @@ import ./model_programs { Op, Team, Value, source_of }
 import ./parser
 import ./program { Program }
 import ./runner { Plan }
-import ./schedule
+import ./schedule { Schedule }
 import ./search
 import ./setting { Setting }
 
@@ -57,19 +57,25 @@ pub fn follow(teams: [Team], setting: Setting, seed: Int) {
   expect (outcome.ending is not (:finished | :out_of_steps)) == model.is_broken()
 }
 
+// Returns the number of steps. A schedule may only name a waiter that isn't the longest.
+fn replay(edit model: Model, take chosen: Schedule) -> Int {
+  var steps = 0
+  while chosen.next() is some(move) {
+    expect model.choices().has((move.thread, move.wakes)) and not model.is_broken()
+    model.step(move.thread, move.wakes)
+    steps += 1
+  }
+
+  steps
+}
+
 // The schedule in a report has to take the model to a state that has settled, in the fewest steps.
 // The report has to list just the threads that are stuck there, and say which of them spin.
 fn expect_stuck(report: Str, program: Program, take model: Model, fewest_steps: Int) {
   lines = report.lines()
   expect lines[1] == "  Stuck for good after {fewest_steps.with_noun("step", "steps")}."
   written = report.words().list().last() else panic("it ends with a schedule")
-  var chosen = schedule.parse(program, model.setting, written.trim_chars("'")), steps = 0
-  while chosen.next() is some(move) {
-    expect model.movers().has(move.thread)
-    model.step(move.thread, move.wakes)
-    steps += 1
-  }
-
+  steps = replay(edit model, schedule.parse(program, model.setting, written.trim_chars("'")))
   futures = model.futures()
   expect steps == fewest_steps and futures.is_settled(0)
   listed =
@@ -92,6 +98,10 @@ pub fn compare_searches(teams: [Team], setting: Setting, max_states: Int) -> Fin
     outcome = runner.run_unwatched(program, setting, plan)
     expect outcome.ending is :deadlocked | :failed(_)
     steps = outcome.steps
+    var model = model_of(teams, setting)
+    if plan.seed is none {
+      expect replay(edit model, plan.chosen) == steps and model.is_broken()
+    }
   }
 
   match finding {

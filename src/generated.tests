@@ -247,7 +247,7 @@ test "the search agrees with the model, and with the textbooks, on every bounded
   }
 
   rule = each(Rule.all)
-  setting = Setting { rule, spurious: each(false, true) }
+  setting = Setting { rule, any_waiter: each(false, true), spurious: each(false, true) }
   is_safe = compare_searches(buffer.teams(), setting, 1_000_000) is :safe(_, _)
 
   // With one condition a signal may wake the wrong side, and the textbooks promise nothing.
@@ -263,16 +263,23 @@ fn waiting_teams(seed: Int) -> List<Team> {
   count = Value.of(:guarded(0))
   signal = Op.signal(0, :number(0))
   counts = Op.set(:guarded(0), :plus(count, :number(1)))
-  is_early: Value = if rng.below(2) == 0 { :opposite(count) } else { :less(count, :me) }
-  var waiter: List<Op> = [:enter(0)]
+  is_early: Value = match rng.below(4) {
+    0 => :opposite(count)
+    1 => :less(count, :me)
+    else => :less(count, :of(:local(0)))
+  }
+
+  // Each takes a ticket as it enters, so it may be waiting for its turn.
+  var waiter: List<Op> = [:enter(0), :set(:x, :plus(:of(:x), :number(1))), :declare(0, :of(:x))]
   waiter.push(if rng.below(2) == 0 { :begin_if(is_early) } else { :begin_while(is_early) })
   waiter.append([:wait(0, :number(0)), :end])
   match rng.below(3) {
     0 => waiter.push(:check(:opposite(is_early)))
     1 => waiter.append([:begin_while(is_early), :end])
-    else => waiter.push(counts)
+    else => {}
   }
 
+  waiter.push(counts)
   if rng.below(2) == 0 { waiter.push(signal) }
   waiter.push(:leave(0))
   var waker: List<Op> = [:enter(0), counts]
@@ -287,8 +294,8 @@ test "the search agrees with the model on threads that wait" (program: Int, sett
 }
 
 test "an option breaks some programs that wait, and mends none" {
-  setting = Setting { rule: :mesa, spurious: true }
-  pairs = List.filled_by(100, seed => {
+  setting = each(Setting { ..mesa, any_waiter: true }, Setting { ..mesa, spurious: true })
+  pairs = List.filled_by(300, seed => {
     teams = waiting_teams(seed)
     (compare_searches(teams, mesa, 1000), compare_searches(teams, setting, 1000))
   })

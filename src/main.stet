@@ -30,10 +30,13 @@ data RunOptions {
 data CompareOptions {
   memory: Megabytes = 256,  // give up once the states under one rule fill about this much
   watch: Rule?,             // try only this rule, and print each step of the failure that's found
+  any_waiter: Bool,         // let a signal wake any waiter
   spurious: Bool,           // let a waiter wake with no signal
 }
 
-fn CompareOptions.setting(self, rule: Rule) -> Setting { Setting { rule, spurious: @spurious } }
+fn CompareOptions.setting(self, rule: Rule) -> Setting {
+  Setting { rule, any_waiter: @any_waiter, spurious: @spurious }
+}
 
 type Megabytes = u32 where it >= 1
 

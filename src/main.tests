@@ -578,3 +578,19 @@ test "a waiter can only be named with --any-waiter, and for one step" with scena
     }
   })
 }
+
+test "a lost signal is a deadlock even with both options" with scenarios {
+  expect_output("compare lost.wake --spurious --any-waiter", lost_signal, exit_code: 1, [
+    "Under hoare, a signal hands the monitor over at once. It may wake any waiter. A waiter may wake without one.",
+    "  Deadlock after 5 steps: no thread can move.",
+    "    waiter, line 2: wait news  -> waits for a signal on news",
+    "  To watch it: wakeup run lost.wake --signal hoare --any-waiter --spurious --schedule messenger:3,waiter:2",
+    "",
+    "Under mesa, a signal only makes a waiter ready. It may wake any waiter. A waiter may wake without one.",
+    "  Deadlock after 5 steps: no thread can move.",
+    "    waiter, line 2: wait news  -> waits for a signal on news",
+    "  To watch it: wakeup run lost.wake --signal mesa --any-waiter --spurious --schedule messenger:3,waiter:2",
+    "",
+    "The program is broken under both rules.",
+  ])
+}

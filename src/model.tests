@@ -86,12 +86,23 @@ pub fn Model.movers(self) -> List<Int> {
 }
 
 // The waiters that a thread's next step may wake in place of the longest.
-pub fn Model.later_waiters(self, thread: Int) -> List<Int> {
+fn Model.later_waiters(self, thread: Int) -> List<Int> {
   if not @setting.any_waiter or @place_of(thread) is not none { return [] }
   :signal(m, c) = @ops(thread)[@now.threads[thread].at] else return []
   index = @index(thread, c) catch _ { return [] }
   waiters = @queue(:condition(m, index))
   waiters.filter(waiter => waiter != waiters[0])
+}
+
+// Each thread that may be chosen, and the waiter that it wakes if that isn't the longest.
+pub fn Model.choices(self) -> List<(Int, Int?)> {
+  var choices = List<(Int, Int?)>()
+  for thread in @movers() {
+    choices.push((thread, none))
+    for waiter in @later_waiters(thread) { choices.push((thread, waiter)) }
+  }
+
+  choices
 }
 
 pub fn Model.is_deadlocked(self) -> Bool { @ready().is_empty() and not @now.aside.is_empty() }
@@ -294,11 +305,11 @@ pub fn Model.futures(self) -> Futures {
   var numbers = Map.of_pairs([(@now, 0)])
   while steps.node_count < models.size {
     from = steps.node_count
-    for thread in models[from].movers() {
+    for (thread, chosen) in models[from].choices() {
       var next = copy models[from]
-      next.step(thread)
+      next.step(thread, chosen)
       number = numbers.get_or_insert(next.now, models.size)
-      if models[from].ready().has(thread) { steps.add(number) }
+      if chosen is none and models[from].ready().has(thread) { steps.add(number) }
       if number == models.size {
         models.push(next)
         distances.push(distances[from] + 1)
@@ -339,9 +350,9 @@ pub fn Model.explore(self, max_states: Int) -> Finding {
     var later = List<Model>()
     for model in round {
       if model.ready().is_empty() { can_finish = true }
-      for thread in model.movers() {
+      for (thread, chosen) in model.choices() {
         var next = copy model
-        next.step(thread)
+        next.step(thread, chosen)
         if not seen.has(next.now) { later.push(next) }
         seen.add(next.now)
       }

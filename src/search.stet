@@ -169,6 +169,7 @@ fn try_every_schedule(program: Program, setting: Setting, max_bytes: Int) -> Ver
     ready: List<Int> = if standing is :running(threads) { threads } else { [] }
 
     // Of two schedules that are as short, the one that switches threads less is easier to follow.
+    // A plain signal is tried before one that names the longest waiter, so that one's never kept.
     previous = reached.value_at(from)?.move.thread
     in_order = state.moves(program, setting, ready).sorted_by(each => each.thread != previous)
     for done, move in in_order {

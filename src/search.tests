@@ -95,3 +95,22 @@ test "a seed finds a failure that needs a spurious wake-up, and is too deep for 
   expect search(program, Setting { rule: :mesa }, 1000) is :undecided(_)
   expect search(program, spurious, 1000) is :broken(Plan { seed: 1, .. })
 }
+
+// Three threads wait in turn. Then one is woken, and fails if `culprit` is true of it.
+fn schedule_that_wakes(culprit: Str) -> Text {
+  program = parser.parse(
+    `monitor m { var asleep; condition c }`
+      + `thread t[3] { enter m { if asleep == me { asleep = asleep + 1; wait c;`
+      + "assert not ({culprit}) } } }"
+      + `thread boss { enter m { if asleep == 3 { signal c } } loop {} }`
+  )
+  :broken(plan) =
+    search(program, Setting { rule: :hoare, any_waiter: true }, 1_000_000) else panic("it fails")
+  plan.chosen.written(program)
+}
+
+test schedule_that_wakes {
+  `true`    => "t.0:4,t.1:4,t.2:4,boss:3,t.0"
+  `me > 0`  => "t.0:4,t.1:4,t.2:4,boss:2,boss@t.1,t.1"
+  `me == 2` => "t.0:4,t.1:4,t.2:4,boss:2,boss@t.2,t.2"
+}
