@@ -12,6 +12,8 @@ const max_command_bytes = 100_000
 // What the command line asked for.
 pub data Request { file: List<u8>, megabytes: Int }
 
+pub fn Request.max_bytes(self) -> Int { @megabytes * 1_000_000 }
+
 pub table conclusion(hoare: Grade, mesa: Grade) -> Str {
   :safe      | :safe      => "The program is safe under both rules."
   :safe      | :broken    => "The program relies on a signal handing the monitor over at once."
@@ -54,7 +56,8 @@ fn replay_command(request: Request, program: Program, setting: Setting, plan: Pl
 
 fn counted(states: Int) -> Text { states.with_noun("state", "states") }
 
-pub fn finding(request: Request, program: Program, setting: Setting, verdict: Verdict) -> Text {
+// The indented lines that say what was found.
+fn details(request: Request, program: Program, setting: Setting, verdict: Verdict) -> Text {
   text: Text = match verdict {
     :safe(states, can_finish) => {
       note = if can_finish { "" } else { "\nNo schedule finishes, either: it runs forever." }
@@ -78,5 +81,20 @@ pub fn finding(request: Request, program: Program, setting: Setting, verdict: Ve
     }
   }
 
-  "{setting.heading()}\n" + text.lines().map(line => "  {line}\n").join("")
+  text.lines().map(line => "  {line}\n").join("")
+}
+
+pub fn finding(request: Request, program: Program, setting: Setting, verdict: Verdict) -> Text {
+  "{setting.heading()}\n" + details(request, program, setting, verdict)
+}
+
+// A line with the setting and its grade, which has details only if it's broken.
+pub fn brief_finding(
+  request: Request,
+  program: Program,
+  setting: Setting,
+  verdict: Verdict,
+) -> Text {
+  line = "{setting.written()}: {verdict.grade().name}\n"
+  if verdict.grade() == :broken { line + details(request, program, setting, verdict) } else { line }
 }

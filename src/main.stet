@@ -2,6 +2,7 @@
 import cli
 import io
 import system
+import ./assumptions
 import ./comparison
 import ./monitor { Rule }
 import ./parser
@@ -14,8 +15,9 @@ import ./trace
 
 // Runs threads that use semaphores and monitors, under Hoare's or Mesa's rule for a signal.
 type Command =
-  | run(file: cli.File, RunOptions)          // run one schedule, and print the queues at each step
+  | run(file: cli.File, RunOptions)  // run one schedule, and print the queues at each step
   | compare(file: cli.File, CompareOptions)  // try every schedule under both rules
+  | assumptions(file: cli.File, AssumptionsOptions)  // find which wake-up rules a program relies on
 
 data RunOptions {
   signal: Rule = :mesa,  // whether a signal hands the monitor over, or only makes a waiter ready
@@ -34,6 +36,10 @@ data CompareOptions {
   spurious: Bool,           // let a waiter wake with no signal
 }
 
+data AssumptionsOptions {
+  memory: Megabytes = 256,  // give up on a setting once its states fill about this much
+}
+
 fn CompareOptions.setting(self, rule: Rule) -> Setting {
   Setting { rule, any_waiter: @any_waiter, spurious: @spurious }
 }
@@ -42,6 +48,7 @@ type Megabytes = u32 where it >= 1
 
 Command is cli.Cli
 CompareOptions is cli.Cli { memory as "--memory MB", watch as "--watch RULE" }
+AssumptionsOptions is cli.Cli { memory as "--memory MB" }
 
 RunOptions is cli.Cli {
   signal as "--signal RULE", schedule as "--schedule THREADS", quiet as "-q --quiet"
@@ -129,10 +136,9 @@ fn exit_for_grades(grades: [Grade]) -> Exit {
 fn compare(file: cli.File, options: CompareOptions, print: fn([u8]) fails io.Error) -> Exit {
   program = load(file)
   request = comparison.Request { file: file.setting().exact_bytes(), megabytes: options.memory }
-  max_bytes = request.megabytes * 1_000_000
   if options.watch is some(rule) {
     setting = options.setting(rule)
-    verdict = search.search(program, setting, max_bytes)
+    verdict = search.search(program, setting, request.max_bytes())
     print(match verdict {
       :broken(plan) => trace.ending(program, watch(program, setting, plan, print))
       :stuck(plan, threads) =>
@@ -145,13 +151,30 @@ fn compare(file: cli.File, options: CompareOptions, print: fn([u8]) fails io.Err
 
   grades = [Rule.hoare, :mesa].map(rule => {
     setting = options.setting(rule)
-    verdict = search.search(program, setting, max_bytes)
+    verdict = search.search(program, setting, request.max_bytes())
     print(comparison.finding(request, program, setting, verdict) + "\n")
     verdict.grade()
   })
 
   print("{comparison.conclusion(grades[0], grades[1])}\n")
   exit_for_grades(grades)
+}
+
+fn find_assumptions(
+  file: cli.File,
+  options: AssumptionsOptions,
+  print: fn([u8]) fails io.Error,
+) -> Exit {
+  program = load(file)
+  request = comparison.Request { file: file.setting().exact_bytes(), megabytes: options.memory }
+  grades = assumptions.try_settings(setting => {
+    verdict = search.search(program, setting, request.max_bytes())
+    print(comparison.brief_finding(request, program, setting, verdict))
+    verdict.grade()
+  })
+
+  print("\n{grades.conclusions().join("\n")}\n")
+  exit_for_grades(grades.list())
 }
 
 fn complain(exit: Exit, message: Str) -> u8 {
@@ -168,6 +191,7 @@ fn main() -> u8 {
         run(program, options.setting(), plan_for(program, options), options.quiet, print)
       }
       :compare(file, options) => compare(file, options, print)
+      :assumptions(file, options) => find_assumptions(file, options, print)
     }
   }) catch e {
     return match e {

@@ -594,3 +594,184 @@ test "a lost signal is a deadlock even with both options" with scenarios {
     "The program is broken under both rules.",
   ])
 }
+
+test "`if` around `wait` relies on no waiter waking without a signal" with scenarios {
+  source = [
+    `monitor box { var count; condition room; condition item }`,
+    `thread producer { repeat 3 { enter box {`,
+    `  if count == 1 { wait room }`,
+    `  assert count < 1`,
+    `  count = count + 1`,
+    `  signal item`,
+    `} } }`,
+    `thread consumer { repeat 3 { enter box {`,
+    `  if count == 0 { wait item }`,
+    `  assert count > 0, "took from an empty box"`,
+    `  count = count - 1`,
+    `  signal room`,
+    `} } }`,
+  ]
+
+  expect_output("assumptions one.wake", source, exit_code: 1, [
+    "hoare: safe",
+    "mesa: safe",
+    "mesa --any-waiter: safe",
+    "mesa --spurious: broken",
+    "  Assertion failed at step 6.",
+    `    consumer, line 10: assert count > 0, "took from an empty box"`,
+    "    where count = 0",
+    "  To watch it: wakeup run one.wake --signal mesa --spurious --schedule consumer:6",
+    "",
+    "It relies on no waiter waking without a signal.",
+  ])
+}
+
+test "waiting for a turn relies on a signal waking the longest waiter" with scenarios {
+  source = [
+    `monitor m { var next; var serving; condition turn }`,
+    `thread t[3] {`,
+    `  var mine`,
+    `  enter m {`,
+    `    mine = next`,
+    `    next = next + 1`,
+    `    while mine != serving { wait turn }`,
+    `  }`,
+    `  enter m { serving = serving + 1; signal turn }`,
+    `}`,
+  ]
+
+  expect_output("assumptions turns.wake", source, exit_code: 1, [
+    "hoare: safe",
+    "mesa: safe",
+    "mesa --any-waiter: broken",
+    "  Deadlock after 25 steps: no thread can move.",
+    "    t.1, line 7: wait turn  -> waits for a signal on turn",
+    "    t.2, line 7: wait turn  -> waits for a signal on turn",
+    "  To watch it: wakeup run turns.wake --signal mesa --any-waiter --schedule t.0:6,t.1:6,t.2:6,t.0:2,t.0@t.2,t.0,t.2:3",
+    "mesa --spurious: broken",
+    "  Deadlock after 28 steps: no thread can move.",
+    "    t.1, line 7: wait turn  -> waits for a signal on turn",
+    "    t.2, line 7: wait turn  -> waits for a signal on turn",
+    "  To watch it: wakeup run turns.wake --signal mesa --spurious --schedule t.0:6,t.1:6,t.2:6,t.1:3,t.0:4,t.2:3",
+    "",
+    "It relies on a signal waking the longest waiter.",
+    "It relies on no waiter waking without a signal.",
+  ])
+}
+
+test "a broadcast and a `while` rely on nothing" with scenarios {
+  source = [
+    `monitor m { var next; var serving; condition turn }`,
+    `thread t[3] {`,
+    `  var mine`,
+    `  enter m {`,
+    `    mine = next`,
+    `    next = next + 1`,
+    `    while mine != serving { wait turn }`,
+    `  }`,
+    `  enter m { serving = serving + 1; broadcast turn }`,
+    `}`,
+  ]
+
+  expect_output("assumptions all.wake", source, exit_code: 0, [
+    "hoare: safe",
+    "mesa: safe",
+    "mesa --any-waiter: safe",
+    "mesa --spurious: safe",
+    "mesa --any-waiter --spurious: safe",
+    "",
+    "It relies on none of these assumptions.",
+  ])
+}
+
+test "the options are tried under hoare if mesa is broken" with scenarios {
+  source = [
+    `var done = 0`,
+    `monitor m { var go; var asleep; condition c }`,
+    `thread worker {`,
+    `  enter m { asleep = 1; while not go { wait c } }`,
+    `  done = 1`,
+    `}`,
+    `thread boss {`,
+    `  var sent = 0`,
+    `  while not sent { enter m { if asleep { go = 1; signal c; go = 0; sent = 1 } } }`,
+    `  while not done { }`,
+    `}`,
+  ]
+
+  expect_output("assumptions pulse.wake", source, exit_code: 1, [
+    "hoare: safe",
+    "mesa: broken",
+    "  Stuck for good after 17 steps.",
+    "    worker, line 4: wait c  -> waits for a signal on c",
+    "    boss, line 10: while not done  -> spins",
+    "  To watch it: wakeup run pulse.wake --signal mesa --schedule worker:4,boss:10,worker:3",
+    "hoare --any-waiter: safe",
+    "hoare --spurious: broken",
+    "  Stuck for good after 17 steps.",
+    "    worker, line 4: wait c  -> waits for a signal on c",
+    "    boss, line 10: while not done  -> spins",
+    "  To watch it: wakeup run pulse.wake --signal hoare --spurious --schedule worker:4,boss:5,worker,boss:5,worker:2",
+    "",
+    "It relies on a signal handing the monitor over at once.",
+    "It relies on no waiter waking without a signal.",
+  ])
+}
+
+// The exit code, and all but the details of what's broken.
+fn assumptions_on(arguments: Str) -> (Int, List<Text>) {
+  result = run_command("assumptions {arguments}")
+  (
+    result.exit_code,
+    result.stdout.lines().filter(line => not line.starts_with(" ")).map(line => "{line}"),
+  )
+}
+
+test "a program may break only with both options together" with scenarios {
+  source = [
+    `var asleep; var woke[3]; var lucky; monitor m { condition c }`,
+    `thread t[3] { while asleep != me { }; enter m { asleep = me + 1; wait c; woke[me] = true } }`,
+    `thread boss {`,
+    `  while asleep < 3 { }`,
+    `  enter m { lucky = woke[2]; signal c }`,
+    `  while lucky and not woke[0] { }`,
+    `  enter m { broadcast c }`,
+    `}`,
+  ]
+
+  with_program(lines(source), () => {
+    expect assumptions_on("p")
+      == (
+        1,
+        [
+          "hoare: safe",
+          "mesa: safe",
+          "mesa --any-waiter: safe",
+          "mesa --spurious: safe",
+          "mesa --any-waiter --spurious: broken",
+          "",
+          "It breaks with both options together.",
+        ],
+      )
+  })
+}
+
+test "assumptions exits as compare does" with scenarios {
+  with_program(`var a[1000] thread t { loop { a[0] = a[0] + 1 } }`, () => {
+    expect assumptions_on("lost_signal.wake")
+      == (1, ["hoare: broken", "mesa: broken", "", "It's broken under both rules."])
+    expect assumptions_on("missing.wake") == (2, [])
+    expect run_command("assumptions p --memory 1") == CommandResult {
+      exit_code: 3,
+      stdout: lines([
+        "hoare: undecided",
+        "mesa: undecided",
+        "mesa --any-waiter: undecided",
+        "mesa --spurious: undecided",
+        "mesa --any-waiter --spurious: undecided",
+        "",
+        "Some schedules weren't tried. Raise --memory to try more.",
+      ]),
+    }
+  })
+}

@@ -1,0 +1,60 @@
+// Gives these grades in turn, and returns the settings that were asked about.
+fn settings_tried(grades: [Grade]) -> Text {
+  var asked = List<Text>()
+  _ = try_settings(setting => {
+    asked.push(setting.written())
+    grades[asked.size - 1]
+  })
+
+  asked.join(", ")
+}
+
+expect settings_tried([:broken, :broken]) == "hoare, mesa"
+
+test "the options are tried under mesa unless it's broken, and together unless one breaks it" {
+  unbroken = each(Grade.safe, :undecided)
+  expect settings_tried([each(Grade.all), unbroken, unbroken, each(:safe, :undecided), :safe])
+    == "hoare, mesa, mesa --any-waiter, mesa --spurious, mesa --any-waiter --spurious"
+  expect settings_tried([unbroken, :broken, unbroken, unbroken, :safe])
+    == "hoare, mesa, hoare --any-waiter, hoare --spurious, hoare --any-waiter --spurious"
+  for (first, second) in [
+    (Grade.broken, unbroken),
+    (unbroken, Grade.broken),
+    (Grade.broken, Grade.broken),
+  ] {
+    expect settings_tried([:safe, :safe, first, second])
+      == "hoare, mesa, mesa --any-waiter, mesa --spurious"
+  }
+}
+
+fn conclusions_on(grades: [Grade]) -> List<Text> {
+  var left = grades.reversed()
+  found = try_settings(_ => left.pop() else panic("no more settings are tried"))
+  expect found.list() == grades
+  found.conclusions().map(line => "{line}")
+}
+
+test "every conclusion that applies is given, in order" {
+  expect conclusions_on([:broken, :broken]) == ["It's broken under both rules."]
+  expect conclusions_on([:broken, :safe, :safe, :safe, :safe])
+    == ["It relies on the signaler keeping the monitor."]
+  expect conclusions_on([:safe, :safe, :broken, :safe])
+    == ["It relies on a signal waking the longest waiter."]
+  expect conclusions_on([:undecided, :broken, :broken, :broken]) == [
+    "It relies on a signal handing the monitor over at once.",
+    "It relies on a signal waking the longest waiter.",
+    "It relies on no waiter waking without a signal.",
+    "Some schedules weren't tried. Raise --memory to try more.",
+  ]
+  expect conclusions_on([:safe, :safe, :safe, :undecided, :broken]) == [
+    "It breaks with both options together.",
+    "Some schedules weren't tried. Raise --memory to try more.",
+  ]
+}
+
+test "a program is only cleared if all five settings are safe, and something is always said" {
+  grades = try_settings(_ => each(Grade.all))
+  expect not grades.conclusions().is_empty()
+  expect grades.conclusions().has("It relies on none of these assumptions.")
+    == (grades.list() == [Grade.safe; 5])
+}
