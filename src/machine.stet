@@ -147,11 +147,8 @@ pub spec fn State.is_waiting(self, thread: Int) -> Bool {
 
 // Whether a move can be made with both options.
 pub spec fn State.can_make(self, program: Program, move: Move) -> Bool {
-  if move.wakes is some(waiter) {
-    @can_move(program, move.thread) and @signals_to(program, move.thread, waiter)
-  } else {
-    @can_move(program, move.thread) or @is_waiting(move.thread)
-  }
+  (@can_move(program, move.thread) or @is_waiting(move.thread))
+    and if move.wakes is some(waiter) { @signals_to(program, move.thread, waiter) } else { true }
 }
 
 pub spec fn State.allows(self, program: Program, setting: Setting, move: Move) -> Bool {
@@ -160,38 +157,30 @@ pub spec fn State.allows(self, program: Program, setting: Setting, move: Move) -
     and (setting.spurious or @can_move(program, move.thread))
 }
 
-// The waiters on the condition that a thread's next statement signals, if it's a signal.
-fn State.signaled_queue(self, program: Program, thread: Int) -> [Int] {
-  claim every waiter: Int { result.has(waiter) == @signals_to(program, thread, waiter) }
+// The threads that may be chosen for a step, in the order declared.
+pub fn State.movers(self, setting: Setting, take ready: List<Int>) -> List<Int> {
+  claim every thread: Int {
+    result.has(thread) == ((old ready).has(thread) or (setting.spurious and @is_waiting(thread)))
+  }
 
+  if not setting.spurious { return ready }
+  for monitor in @monitors {
+    for queue in monitor.conditions { ready.extend(queue) }
+  }
+
+  ready.sorted()
+}
+
+// The waiters that a thread's next step may be told to wake, from the longest.
+pub fn State.wakeable(self, program: Program, setting: Setting, thread: Int) -> [Int] {
+  claim every waiter: Int {
+    result.has(waiter) == (setting.any_waiter and @signals_to(program, thread, waiter))
+  }
+
+  if not setting.any_waiter { return [] }
   :signal(monitor, condition) = @statement_of(program, thread).action else return []
   slot = @slot_of(thread, condition) else return []
   @monitors[monitor].conditions[slot]
-}
-
-// Every move that a setting allows, by thread in the order declared. A signal's plain step comes
-// first, and then one that names each of its waiters, from the longest.
-pub fn State.moves(self, program: Program, setting: Setting, ready: [Int]) -> List<Move> {
-  proved require every thread: Int { ready.has(thread) == @can_move(program, thread) }
-  claim every move: Move { result.has(move) == @allows(program, setting, move) }
-
-  var moves = ready.map(thread => Move { thread })
-  if setting.any_waiter {
-    for thread in ready {
-      for waiter in @signaled_queue(program, thread) { moves.push(Move { thread, wakes: waiter }) }
-    }
-  }
-
-  if setting.spurious {
-    for monitor in @monitors {
-      for queue in monitor.conditions {
-        for thread in queue { moves.push(Move { thread }) }
-      }
-    }
-  }
-
-  if moves.size > ready.size { moves.sort_by(move => move.thread) }
-  moves
 }
 
 pub fn State.statement_of(self, program: Program, thread: Int) -> read Statement {

@@ -21,15 +21,6 @@ pub type Ending =
 // A step that fails is counted.
 pub data Outcome { ending: Ending, steps: Int, state: State }
 
-// Why a chosen move isn't among those that can be made.
-fn refusal(move: Move, moves: [Move]) -> Ending {
-  if move.wakes is some(waiter) and moves.has(Move { thread: move.thread }) {
-    :cannot_wake(move.thread, waiter)
-  } else {
-    :cannot_move(move.thread)
-  }
-}
-
 pub fn run<E>(
   program: Program,
   setting: Setting,
@@ -76,14 +67,23 @@ pub fn run<E>(
     }
 
     if steps == plan.max_steps { return Outcome { ending: :out_of_steps, steps, state } }
-    moves = state.moves(program, setting, ready)
+    movers = state.movers(setting, ready)
     move = chosen else {
       edit picker = rng else return Outcome { ending: :out_of_schedule, steps, state }
-      moves[picker.below(moves.size)]
+      thread = movers[picker.below(movers.size)]
+      waiters = state.wakeable(program, setting, thread)
+
+      // Drawing a number when there's no choice would change what every seed does.
+      Move { thread, wakes: if waiters.size > 1 { picker.choice(waiters) } else { none } }
     }
 
-    if not moves.has(move) {
-      return Outcome { ending: refusal(move, moves), steps, state }
+    if not movers.has(move.thread) {
+      return Outcome { ending: :cannot_move(move.thread), steps, state }
+    }
+
+    if move.wakes is some(waiter)
+        and not state.wakeable(program, setting, move.thread).has(waiter) {
+      return Outcome { ending: :cannot_wake(move.thread, waiter), steps, state }
     }
 
     steps += 1

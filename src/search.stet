@@ -52,6 +52,29 @@ fn ready_threads(program: Program, state: State) -> List<Int> {
   if state.standing(program) is :running(threads) { threads } else { [] }
 }
 
+// Of two schedules that are as short, the one that switches threads less is easier to follow. A
+// plain signal comes first, so one that names the longest waiter never reaches a new state.
+fn moves_in_order(
+  program: Program,
+  setting: Setting,
+  state: State,
+  take ready: List<Int>,
+  previous: Int?,
+) -> List<Move> {
+  proved require every thread: Int { ready.has(thread) == state.can_move(program, thread) }
+  claim every move: Move { result.has(move) == state.allows(program, setting, move) }
+
+  var moves = List<Move>()
+  for thread in state.movers(setting, ready).sorted_by(each => each != previous) {
+    moves.push(Move { thread })
+    for waiter in state.wakeable(program, setting, thread) {
+      moves.push(Move { thread, wakes: waiter })
+    }
+  }
+
+  moves
+}
+
 fn replay_of(reached: Reached, last: Origin?) -> Plan {
   var moves = List<Move>(), step = last
   while step is some(origin) {
@@ -168,10 +191,8 @@ fn try_every_schedule(program: Program, setting: Setting, max_bytes: Int) -> Ver
     if standing is :finished { can_finish = true }
     ready: List<Int> = if standing is :running(threads) { threads } else { [] }
 
-    // Of two schedules that are as short, the one that switches threads less is easier to follow.
-    // A plain signal is tried before one that names the longest waiter, so that one's never kept.
     previous = reached.value_at(from)?.move.thread
-    in_order = state.moves(program, setting, ready).sorted_by(each => each.thread != previous)
+    in_order = moves_in_order(program, setting, state, ready, previous)
     for done, move in in_order {
       invariant from < states.size and states[from] == state and states.has(start)
       invariant lists(reached, states) and are_well(program, states)
