@@ -41,6 +41,9 @@ pub fn run<E>(
     (result.ending is :failed(_)) == not result.state.meets_final_assertions(program)
   }
 
+  // No waiter is passed over, or wakes with no signal, unless the option for that was given.
+  claim before State.step(from, _, made) { from.allows(program, setting, made) }
+
   // A step that goes wrong ends the run as a failure, and no failure is made up.
   claim before State.step { State.step never failed }
   claim if succeeds and State.step failed { result.ending is :failed(_) }
@@ -84,6 +87,10 @@ pub fn run<E>(
     if move.wakes is some(waiter)
         and not state.wakeable(program, setting, move.thread).has(waiter) {
       return Outcome { ending: :cannot_wake(move.thread, waiter), steps, state }
+    }
+
+    proof if state.is_waiting(move.thread) {
+      machine.a_waiter_is_at_its_wait(state, program, move.thread)
     }
 
     steps += 1

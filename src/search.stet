@@ -64,12 +64,16 @@ fn moves_in_order(
   proved require every thread: Int { ready.has(thread) == state.can_move(program, thread) }
   claim every move: Move { result.has(move) == state.allows(program, setting, move) }
 
+  threads = state.movers(setting, ready).sorted_by(each => each != previous)
   var moves = List<Move>()
-  for thread in state.movers(setting, ready).sorted_by(each => each != previous) {
-    moves.push(Move { thread })
-    for waiter in state.wakeable(program, setting, thread) {
-      moves.push(Move { thread, wakes: waiter })
+  for done, thread in threads {
+    invariant every move: Move {
+      moves.has(move) == (threads[..done].has(move.thread) and state.allows(program, setting, move))
     }
+
+    moves.push(Move { thread })
+    moves.append(state.wakeable(program, setting, thread)
+      .map(waiter => Move { thread, wakes: waiter }))
   }
 
   moves
@@ -103,16 +107,32 @@ spec fn ends_badly(program: Program, state: State) -> Bool {
     or (state.has_finished(program) and not state.check_final_assertions(program) succeeds)
 }
 
-// Nothing goes wrong when these threads move in turn, up to the first that can't.
-spec fn survives(program: Program, state: State, schedule: [Int]) -> Bool {
+// Nothing goes wrong when these moves are made in turn, up to the first that isn't allowed.
+spec fn survives(program: Program, setting: Setting, state: State, schedule: [Move]) -> Bool {
   if not state.is_sound(program) or ends_badly(program, state) { return false }
-  thread = schedule.first() else return true
-  if not state.can_move(program, thread) { return true }
-  after_step(program, state, Move { thread }) is some(next)
-    and survives(program, next, schedule[1..])
+  move = schedule.first() else return true
+  if not state.allows(program, setting, move) { return true }
+  after_step(program, state, move) is some(next) and survives(program, setting, next, schedule[1..])
 }
 
-// This is none if the thread can't move, or its step fails.
+// The state after these moves, up to the first that isn't allowed or fails.
+spec fn after_moves(program: Program, setting: Setting, state: State, schedule: [Move]) -> State {
+  move = schedule.first() else return state
+  if not state.is_sound(program) or not state.allows(program, setting, move) { return state }
+  next = after_step(program, state, move) else return state
+  after_moves(program, setting, next, schedule[1..])
+}
+
+// No schedule breaks the program, or leaves a thread stuck.
+spec fn is_safe(program: Program, setting: Setting, start: State) -> Bool {
+  every schedule: List<Move> {
+    survives(program, setting, start, schedule)
+      and has_none_stuck(program, after_moves(program, setting, start, schedule))
+  }
+}
+
+// The state after a step that needs no option, since being stuck is judged by those alone. This is
+// none if the thread can't move, or its step fails.
 spec fn successor(program: Program, state: State, thread: Int) -> State? {
   if not 0 <= thread < state.threads.size { return none }
   if not state.is_sound(program) or not state.can_move(program, thread) { return none }
@@ -163,12 +183,8 @@ fn is_bad_ending(program: Program, state: State) -> Bool {
 // Goes breadth first, so a schedule that it finds is as short as any.
 fn try_every_schedule(program: Program, setting: Setting, max_bytes: Int) -> Verdict {
   claim if result is :safe(_, _) {
-    every schedule: List<Int> { survives(program, State(program, setting.rule), schedule) }
-  }
-
-  claim if result is :safe(_, _) {
-    every schedule: List<Int> {
-      has_none_stuck(program, after_schedule(program, State(program, setting.rule), schedule))
+    every tried: Setting {
+      if tried.is_within(setting) { is_safe(program, tried, State(program, setting.rule)) }
     }
   }
 
@@ -184,7 +200,7 @@ fn try_every_schedule(program: Program, setting: Setting, max_bytes: Int) -> Ver
   while from < reached.size {
     invariant 0 <= from <= states.size and states.has(start)
     invariant lists(reached, states) and are_well(program, states)
-    invariant every at in 0..from { is_explored(program, states[at], states) }
+    invariant every at in 0..from { is_fully_explored(program, setting, states[at], states) }
 
     state = state_at(reached, from)
     standing = state.standing(program)
@@ -196,8 +212,8 @@ fn try_every_schedule(program: Program, setting: Setting, max_bytes: Int) -> Ver
     for done, move in in_order {
       invariant from < states.size and states[from] == state and states.has(start)
       invariant lists(reached, states) and are_well(program, states)
-      invariant every at in 0..from { is_explored(program, states[at], states) }
-      invariant every at in 0..done { steps_into(program, state, in_order[at].thread, states) }
+      invariant every at in 0..from { is_fully_explored(program, setting, states[at], states) }
+      invariant every at in 0..done { moves_into(program, state, in_order[at], states) }
 
       origin = Origin { from, move }
       next = after_step(program, state, move) else return :broken(replay_of(reached, origin))
@@ -215,13 +231,11 @@ fn try_every_schedule(program: Program, setting: Setting, max_bytes: Int) -> Ver
     from += 1
   }
 
-  prove every schedule: List<Int> { survives(program, start, schedule) } by {
-    nothing_escapes(program, states, start, schedule)
-  }
-
   stuck = first_stuck(program, reached, proof_only(states)) else {
-    prove every schedule: List<Int> { states.has(after_schedule(program, start, schedule)) } by {
-      stays_among(program, states, start, schedule)
+    prove every tried: Setting {
+      if tried.is_within(setting) { is_safe(program, tried, start) }
+    } by {
+      all_is_safe(program, setting, tried, states, start)
     }
 
     return :safe(reached.size, can_finish)
@@ -256,14 +270,11 @@ fn breaking_seed(program: Program, setting: Setting, states: Size) -> Int? {
 
 // A search that runs out of room has only seen short schedules, so some long ones are tried too.
 pub fn search(program: Program, setting: Setting, max_bytes: Int) -> Verdict {
-  // A program is never called safe if some schedule breaks it, or leaves a thread stuck.
+  // A program is never called safe if some schedule breaks it, or leaves a thread stuck, whether
+  // that takes all of the options, some of them or none.
   claim if result is :safe(_, _) {
-    every schedule: List<Int> { survives(program, State(program, setting.rule), schedule) }
-  }
-
-  claim if result is :safe(_, _) {
-    every schedule: List<Int> {
-      has_none_stuck(program, after_schedule(program, State(program, setting.rule), schedule))
+    every tried: Setting {
+      if tried.is_within(setting) { is_safe(program, tried, State(program, setting.rule)) }
     }
   }
 

@@ -7,6 +7,13 @@ pub data Setting {
   spurious: Bool = false,    // A waiter may wake with no signal.
 }
 
+// Whether this has the same rule as `wider`, and no option that it lacks.
+pub spec fn Setting.is_within(self, wider: Setting) -> Bool {
+  @rule == wider.rule
+    and (wider.any_waiter or not @any_waiter)
+    and (wider.spurious or not @spurious)
+}
+
 // The sentences that begin a run, or a finding.
 pub fn Setting.heading(self) -> Text {
   var text = "Under {@rule.name}, {@rule.meaning}."

@@ -24,14 +24,62 @@ spec fn is_explored(program: Program, state: State, states: [State]) -> Bool {
   }
 }
 
-proof fn nothing_escapes(program: Program, states: [State], state: State, schedule: [Int]) {
-  require are_well(program, states), states.has(state)
-  require every each in states { is_explored(program, each, states) }
-  claim survives(program, state, schedule)
+spec fn moves_into(program: Program, state: State, move: Move, states: [State]) -> Bool {
+  state.is_sound(program)
+    and state.can_make(program, move)
+    and after_step(program, state, move) is some(next)
+    and states.has(next)
+}
 
-  thread = schedule.first() else return
-  if state.can_move(program, thread) and after_step(program, state, Move { thread }) is some(next) {
-    nothing_escapes(program, states, next, schedule[1..])
+// Unlike `is_explored`, this covers the moves that need an option.
+spec fn is_fully_explored(
+  program: Program,
+  setting: Setting,
+  state: State,
+  states: [State],
+) -> Bool {
+  every move: Move {
+    if state.allows(program, setting, move) { moves_into(program, state, move, states) }
+  }
+}
+
+proof fn nothing_escapes(
+  program: Program,
+  setting: Setting,
+  states: [State],
+  state: State,
+  schedule: [Move],
+) {
+  require are_well(program, states), states.has(state)
+  require every each in states { is_fully_explored(program, setting, each, states) }
+  claim survives(program, setting, state, schedule)
+  claim states.has(after_moves(program, setting, state, schedule))
+
+  move = schedule.first() else return
+  if state.allows(program, setting, move) and after_step(program, state, move) is some(next) {
+    nothing_escapes(program, setting, states, next, schedule[1..])
+  }
+}
+
+// Fewer options allow fewer moves, so those can't lead out of the states either.
+proof fn all_is_safe(
+  program: Program,
+  setting: Setting,
+  tried: Setting,
+  states: [State],
+  start: State,
+) {
+  require tried.is_within(setting), are_well(program, states), states.has(start)
+  require every each in states { is_fully_explored(program, setting, each, states) }
+  require every each in states { has_none_stuck(program, each) }
+  claim is_safe(program, tried, start)
+
+  prove every each in states { is_fully_explored(program, tried, each, states) }
+  prove every schedule: List<Move> {
+    survives(program, tried, start, schedule)
+      and states.has(after_moves(program, tried, start, schedule))
+  } by {
+    nothing_escapes(program, tried, states, start, schedule)
   }
 }
 

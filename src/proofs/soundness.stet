@@ -40,7 +40,8 @@ proof fn step_keeps_monitor(
   now = after.monitors[at]
   prove holds_rightly(was, at, other, before.statement_at(program, other))
   prove holds_rightly(was, at, thread, before.statement_at(program, thread))
-  unblocked_is_active_or_signaled(was, thread)
+  if before.is_waiting(thread) { a_waiter_is_at_its_wait(before, program, thread) }
+  if not was.blocks(thread) { unblocked_is_active_or_signaled(was, thread) }
   if 0 <= other < before.threads.size {
     passing_a_statement(program, other, before.threads[other].at, at)
   }
@@ -58,7 +59,10 @@ proof fn step_keeps_monitor(
     prove after.statement_at(program, other) == before.statement_at(program, other)
     prove now.places(other) == was.places(other)
     prove after.occupant_of(named) == now.occupant and before.occupant_of(named) == was.occupant
-    prove action is :enter(_) or was.signaled.has(thread) or was.occupant == thread
+    prove action is :enter(_)
+      or was.signaled.has(thread)
+      or was.has_waiter(thread)
+      or was.occupant == thread
     prove if was.occupant == other { now.occupant == other }
     prove if now.occupant == other { was.occupant == other }
   } else if is_through {
@@ -76,6 +80,26 @@ proof fn unblocked_is_active_or_signaled(monitor: Monitor, thread: Int) {
   require not monitor.blocks(thread)
   claim monitor.places(thread)
     == Int(monitor.occupant == thread) + monitor.signaled.count_of(thread)
+}
+
+// So the only step that a waiter can take is to wake, and that can't fail.
+pub proof fn a_waiter_is_at_its_wait(state: State, program: Program, thread: Int) {
+  require state.is_sound(program), state.is_waiting(thread)
+  claim state.action_of(program, thread) is some(:wait(number, _))
+    and number < state.monitors.size
+    and state.monitors[number].has_waiter(thread)
+  claim not state.goes_wrong(program, thread)
+
+  at = state.monitors.find_where(monitor => monitor.has_waiter(thread)) else return
+  monitor = state.monitors[at]
+  prove holds_rightly(monitor, at, thread, state.statement_at(program, thread))
+  a_waiter_is_nowhere_else(monitor, thread)
+}
+
+proof fn a_waiter_is_nowhere_else(monitor: Monitor, thread: Int) {
+  require monitor.has_waiter(thread), monitor.places(thread) <= 1
+  claim monitor.places(thread) == 1 and monitor.occupant != thread
+  claim not monitor.entry.has(thread) and not monitor.urgent.has(thread)
 }
 
 // What a statement means for being inside one monitor's block, before it and after it.
@@ -125,6 +149,7 @@ proof fn step_keeps_semaphores(
   has = after.times_queued(other)
   is_through = after.lets_through(before, thread, action, other)
   prove before.queues_rightly(other, before.action_of(program, other))
+  if before.is_waiting(thread) { a_waiter_is_at_its_wait(before, program, thread) }
 
   // Count its places in the queues, by what the statement is.
   if action is :down(reference) | :up(reference)
