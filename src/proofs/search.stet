@@ -74,7 +74,6 @@ proof fn all_is_safe(
   require every each in states { has_none_stuck(program, each) }
   claim is_safe(program, tried, start)
 
-  prove every each in states { is_fully_explored(program, tried, each, states) }
   prove every schedule: List<Move> {
     survives(program, tried, start, schedule)
       and states.has(after_moves(program, tried, start, schedule))

@@ -92,7 +92,6 @@ pub proof fn a_waiter_is_at_its_wait(state: State, program: Program, thread: Int
 
   at = state.monitors.find_where(monitor => monitor.has_waiter(thread)) else return
   monitor = state.monitors[at]
-  prove holds_rightly(monitor, at, thread, state.statement_at(program, thread))
   a_waiter_is_nowhere_else(monitor, thread)
 }
 
@@ -148,7 +147,6 @@ proof fn step_keeps_semaphores(
   had = before.times_queued(other)
   has = after.times_queued(other)
   is_through = after.lets_through(before, thread, action, other)
-  prove before.queues_rightly(other, before.action_of(program, other))
   if before.is_waiting(thread) { a_waiter_is_at_its_wait(before, program, thread) }
 
   // Count its places in the queues, by what the statement is.
@@ -194,8 +192,6 @@ proof fn waiter_is_admitted(
   was = before.monitors[monitor]
   now = after.monitors[monitor]
   prove holds_rightly(was, monitor, other, before.statement_at(program, other))
-  prove after.occupant_of(monitor) == now.occupant and before.occupant_of(monitor) == was.occupant
-  prove now.occupant == other
   prove now.places(other) == was.places(other)
   prove was.places(other) > 0
   prove was.occupant != other

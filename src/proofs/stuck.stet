@@ -83,8 +83,6 @@ proof fn loop_keeps_links(program: Program, before: Walk, walk: Walk, seen: [Sta
   require every start in before.starts[walk.starts.size..] { start > place }
   require leads_to(program, seen[before.current], seen[place])
   claim walk.is_linked(program, seen)
-
-  prove leads_to(program, seen[seen.size - 1], seen[before.current])
 }
 
 spec fn Walk.knows_who_gets_on(self, program: Program, seen: [State]) -> Bool {
