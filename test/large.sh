@@ -45,3 +45,10 @@ check 0 'No schedule fails or deadlocks, in all 1,771,561 states.' compare cycle
 # This thread goes round 550,000 states, so a search that recursed would run out of stack.
 echo 'var stop thread t { var n; while not stop { n = (n + 1) % 275000 } }' > wheel
 check 1 'Stuck for good after 1 step.' compare wheel
+
+# Any of these waiters may be woken, or wake by itself, so a state has hundreds of steps.
+echo 'monitor m { var open; condition c }
+  thread t[300] { enter m { while not open { wait c }; signal c } }
+  thread boss { enter m { open = true; signal c } }' > sleepers
+check 0 'Finished after' run sleepers --any-waiter --spurious --quiet
+check 3 'mesa --any-waiter --spurious: undecided' assumptions sleepers --memory 16
