@@ -50,7 +50,7 @@
   schedule ends says what it waits for, and any other says `spins`.
 - A `while` whose test is constant and false begins no turn, so a thread doesn't get on there.
 - A run ends at its first failure, even if the schedule goes on. A chosen thread that's blocked or
-  finished ends it with exit code 2.
+  finished ends it with exit code 2, unless it's a waiter that `--spurious` lets wake.
 - A schedule that `compare` prints for a failure is as short as any that fails. A seed's run may be
   longer.
 - When the states don't fit, `compare` tries seeds for 5,000 steps each, and then follows seeds to
