@@ -1,11 +1,12 @@
 # Notes
 
 ## Open questions about the spec
-- Should `assumptions` say "It relies on …" when the setting that it's compared with is undecided,
-  as when mesa is broken and hoare is undecided? It does, since the ticket's table asks only which
-  settings are broken, and "Some schedules weren't tried" follows. `compare` says "may be" there.
-- What should `boss@t.2` say if `boss` is blocked or has finished? It has no step to take, so the
-  run says why, as it does for a plain `boss`, and not that it "can't wake t.2". Both exit with 2.
+- Is a `loop` that has a `break` still an endless loop? It is, since the ticket leaves README.md's
+  definition alone. So a thread that spins forever in `loop { if ready { break } }` gets on at every
+  turn, and isn't called stuck, though one in `while not ready { }` is.
+- How does a `break` get out of an `enter` block that's inside its loop? The ticket doesn't say.
+  Leaving a monitor is always a step, so the thread keeps its monitors for the `break` itself, and
+  then leaves each in a step of its own, innermost first, at the line of the block's `}`.
 
 ## Rules that must always hold
 1. At most one thread is active inside a monitor, with any options.
@@ -24,6 +25,10 @@
 10. Luck is never counted on. `--any-waiter` and `--spurious` let more states be reached, but whether
     one is a deadlock, is settled or has a stuck thread is judged only by steps that need no option.
 11. A program that's broken or stuck without an option is never called safe with it.
+12. After a `break`, a thread runs no more of that loop until it comes to the loop afresh. It only
+    leaves the monitors that it entered inside the loop, and it keeps any others.
+13. A program that doesn't use the word `break` gives every answer as it did before there was one,
+    for seeds too.
 
 ## Other rules that a user would notice
 - Under mesa, a signaled waiter has to enter again in a step of its own, so any thread may get in
@@ -35,7 +40,7 @@
   in one step that never fails. While it waits, it isn't listed as ready.
 - `boss@t.2` may name the longest waiter, but a printed schedule has `@` only where the longest is
   passed over. `@` with any count, even 1, is bad input. A `signal` whose index is bad wakes nobody,
-  so with `@` it "can't wake".
+  so with `@` it "can't wake". If `boss` is blocked or has finished, the run says that instead.
 - Of two schedules that are as short, `compare` tries the thread that moved last, and then the others
   in the order declared, with waiters that may wake among them. A signal's waiters are tried longest
   first.
@@ -43,9 +48,15 @@
 - Under hoare, a broadcast gives the monitor to each waiter in turn, ahead of the urgent queue.
 - Blocks of different monitors may nest, and a `wait` gives up only its condition's monitor.
   Entering a monitor from inside its own block is refused.
+- A `repeat` that a thread broke out of starts from its first turn the next time. Statements straight
+  after a `break` are allowed, and never run.
+- A `break` that's in no loop is a mistake in the program's text, even where it could never run.
+  The word can't be a name, and there's no `continue`.
 - All the reads in one statement happen in the same step.
 - `compare` reports a failure or a deadlock even if getting stuck takes fewer steps. Of a safe
   program, it says so if no schedule finishes, not even one that uses the options.
+- `assumptions` says "It relies on …" even if the setting that it's compared with is undecided, and
+  "Some schedules weren't tried" follows. `compare` says "may be" there.
 - Every stuck thread is listed, and no other, in the order declared. One that's blocked where the
   schedule ends says what it waits for, and any other says `spins`.
 - A `while` whose test is constant and false begins no turn, so a thread doesn't get on there.
