@@ -38,6 +38,7 @@ pub type Event =
   | tested(Bool)
   | began_turn(Int)
   | ended_turns
+  | left_loop
   | asserted
   | went_down(Slots, slot: Size, got_through: Bool)
   | went_up(Slots, slot: Size, woken: Int?)
@@ -274,6 +275,11 @@ fn State.perform(edit self, program: Program, move: Move, statement: Statement) 
 
       turn += 1
       :began_turn(turn)
+    }
+    :exit_loop(counter, target) => {
+      if counter is some(slot) { @threads[thread].locals[slot] = 0 }
+      @go_to(program, thread, target)
+      return :left_loop
     }
     :assertion(assertion) => {
       check(assertion, @memory(thread))

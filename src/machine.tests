@@ -27,6 +27,15 @@ test final_x {
   `if -1 { assert -1; x = not -1 or -2 and -3 }` => 1
   `if 1 { if 0 { x = 1 } } else { x = 2 }`   => 0
   `repeat 3 { if x == 1 { x = 5 } else { x = x + 1 } }` => 6
+  `loop { x = 1; break; x = 2 }`             => 1
+  `loop { if x == 3 { break } else { x = x + 1 } }` => 3
+  `loop { if x < 3 { x = x + 1 } else if 1 { break } }` => 3
+  `loop { loop { break } x = x + 1; break }` => 1
+  `loop { if x { break } repeat 2 { x = x + 1 } x = x * 10 }` => 20
+  `repeat 3 { loop { break } x = x + 1 }`    => 3
+  `while 1 / (1 - x) { x = 1; break }`       => 1
+  `repeat 2 { repeat 3 { x = x + 1; if x == 2 { break } } }` => 5
+  `repeat 2 { repeat 1 { x = x + 1; break } }` => 2
 }
 
 expect run_to_end(`var a[3] thread t[3] { var y = me * 2; a[me] = y }`).shared == [0, 2, 4]
@@ -130,4 +139,17 @@ test "a waiter wakes from the queue that it joined, whatever its index is now" {
   ].join("\n")
   state = run_to_end(source, [0, 0, 1, 0], each(Rule.all))
   expect state.shared[1] == 1 and state.monitors[0].conditions.all(queue => queue.is_empty())
+}
+
+test "a break leaves the monitors that were entered inside its loop, and keeps the others" {
+  source = [
+    `monitor outer { var x } monitor inner {}`,
+    `thread a { enter outer { loop { enter inner { break } } x = 1 } }`,
+    `thread b { enter inner {} enter outer { x = x + 1 } }`,
+  ].join("\n")
+  rule = each(Rule.all)
+  expect standing_after(source, [0, 0, 0, 1, 0], rule) == :running([0])
+  expect standing_after(source, [0, 0, 0, 1, 0, 0], rule) == :running([0, 1])
+  expect standing_after(source, [0, 0, 0, 1, 0, 0, 1, 1], rule) == :running([0])
+  expect run_to_end(source, [0, 0, 0, 1, 0, 0, 1, 1], rule).shared == [2]
 }

@@ -169,7 +169,7 @@ pub spec fn State.goes_wrong(self, program: Program, thread: Int) -> Bool {
   action = @action_of(program, thread) else return false
   match action {
     :assertion(assertion) => not @meets(thread, assertion)
-    :enter(_) | :leave(_) | :repeat(_, _, _) | :jump(_) => false
+    :enter(_) | :leave(_) | :repeat(_, _, _) | :exit_loop(_, _) | :jump(_) => false
     :update(_, _) if @threads.get(thread)?.pending is not none => false
     :assign(target, value) | :update(target, value) =>
       @slot_of(thread, target.reference) is none or @value_of(thread, value) is none

@@ -775,3 +775,188 @@ test "assumptions exits as compare does" with scenarios {
     }
   })
 }
+
+test "a break is a step that leaves its loop" with scenarios {
+  source = [
+    `var x`,
+    `thread a {`,
+    `  loop {`,
+    `    x = 1`,
+    `    if x == 1 { break }`,
+    `    x = 5`,
+    `  }`,
+    `  x = 2`,
+    `}`,
+  ]
+
+  expect_output("run once.wake", source, exit_code: 0, [
+    "Under mesa, a signal only makes a waiter ready. The seed is 1.",
+    "",
+    "start",
+    "        ready [a]",
+    "   1  a, line 3: loop  -> true",
+    "        ready [a]",
+    "   2  a, line 4: x = 1  -> x is now 1",
+    "        ready [a]",
+    "   3  a, line 5: if x == 1  -> true",
+    "        ready [a]",
+    "   4  a, line 5: break  -> leaves the loop",
+    "        ready [a]",
+    "   5  a, line 8: x = 2  -> x is now 2",
+    "        ready []",
+    "",
+    "Finished after 5 steps.",
+    "  x = 2",
+  ])
+}
+
+test "a break skips the rest of the turn, and the loop's test" with scenarios {
+  source = [
+    `var x = 1`,
+    `var y`,
+    `thread a {`,
+    `  while x == 1 {`,
+    `    break`,
+    `    y = 9`,
+    `  }`,
+    `  y = y + 1`,
+    `}`,
+  ]
+
+  expect_output("run while.wake -q", source, exit_code: 0, [
+    "Finished after 4 steps.",
+    "  x = 1",
+    "  y = 1",
+  ])
+}
+
+test "a break ends only the innermost loop, and a `repeat` then starts afresh" with scenarios {
+  source = [
+    `var inner`,
+    `var outer`,
+    `thread a {`,
+    `  repeat 2 {`,
+    `    var n = 0`,
+    `    repeat 3 {`,
+    `      n = n + 1`,
+    `      inner = inner + 1`,
+    `      if n == 2 { break }`,
+    `    }`,
+    `    outer = outer + 1`,
+    `  }`,
+    `}`,
+  ]
+
+  expect_output("run nested.wake -q", source, exit_code: 0, [
+    "Finished after 31 steps.",
+    "  inner = 4",
+    "  outer = 2",
+  ])
+}
+
+test "consumers can break out when they take a last item" with scenarios {
+  source = [
+    `var slot`,
+    `var total`,
+    `semaphore empty = 1`,
+    `semaphore full = 0`,
+    `thread producer {`,
+    `  down empty; slot = 7; up full`,
+    `  repeat 2 { down empty; slot = 0; up full }`,
+    `}`,
+    `thread consumer[2] {`,
+    `  loop {`,
+    `    down full`,
+    `    var item = slot`,
+    `    up empty`,
+    `    if item == 0 { break }`,
+    `    total = total + item`,
+    `  }`,
+    `}`,
+    `finally assert total == 7`,
+  ]
+
+  expect_output("compare last_item.wake", source, exit_code: 0, [
+    "Under hoare, a signal hands the monitor over at once.",
+    "  No schedule fails or deadlocks, in all 752 states.",
+    "",
+    "Under mesa, a signal only makes a waiter ready.",
+    "  No schedule fails or deadlocks, in all 752 states.",
+    "",
+    "The program is safe under both rules.",
+  ])
+}
+
+test "a break doesn't give back a semaphore" with scenarios {
+  source = [
+    `var left = 1`,
+    `semaphore mutex = 1`,
+    `thread t[2] {`,
+    `  loop {`,
+    `    down mutex`,
+    `    if left == 0 { break }`,
+    `    left = left - 1`,
+    `    up mutex`,
+    `  }`,
+    `}`,
+  ]
+
+  expect_output("compare held.wake", source, exit_code: 1, [
+    "Under hoare, a signal hands the monitor over at once.",
+    "  Deadlock after 12 steps: no thread can move.",
+    "    t.1, line 5: down mutex  -> waits for an up on mutex",
+    "  To watch it: wakeup run held.wake --signal hoare --schedule t.0:10,t.1:2",
+    "",
+    "Under mesa, a signal only makes a waiter ready.",
+    "  Deadlock after 12 steps: no thread can move.",
+    "    t.1, line 5: down mutex  -> waits for an up on mutex",
+    "  To watch it: wakeup run held.wake --signal mesa --schedule t.0:10,t.1:2",
+    "",
+    "The program is broken under both rules.",
+  ])
+}
+
+test "a loop with a break can test again after a `wait`" with scenarios {
+  source = [
+    `monitor m { var count; condition filled }`,
+    `thread producer { repeat 2 { enter m { count = count + 1; signal filled } } }`,
+    `thread consumer[2] {`,
+    `  enter m {`,
+    `    loop {`,
+    `      if count > 0 { break }`,
+    `      wait filled`,
+    `    }`,
+    `    assert count > 0`,
+    `    count = count - 1`,
+    `  }`,
+    `}`,
+  ]
+
+  expect_output("assumptions recheck.wake", source, exit_code: 0, [
+    "hoare: safe",
+    "mesa: safe",
+    "mesa --any-waiter: safe",
+    "mesa --spurious: safe",
+    "mesa --any-waiter --spurious: safe",
+    "",
+    "It relies on none of these assumptions.",
+  ])
+}
+
+test "a break has to be in a loop, and can't be a name" with scenarios {
+  with_program("", () => {
+    stray = [`var x`, `thread a {`, `  repeat 2 { x = 1 }`, `  if x == 1 { break }`, `}`]
+    write_file("stray.wake", lines(stray))
+    write_file("name.wake", lines([`var break = 1`, `thread a { }`]))
+    command = each("run", "compare", "assumptions")
+    expect run_command("{command} stray.wake") == CommandResult {
+      exit_code: 2,
+      stderr: "wakeup: stray.wake:4:15: `break` must be inside a loop\n",
+    }
+
+    expect run_command("{command} name.wake") == CommandResult {
+      exit_code: 2,
+      stderr: "wakeup: name.wake:1:5: expected a new name, but found `break`\n",
+    }
+  })
+}

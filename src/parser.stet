@@ -10,8 +10,8 @@ const max_nesting = 100
 const max_array_size = 1_000_000
 
 const keywords = """
-  and assert broadcast condition const down else enter false finally if loop me monitor not or
-  repeat semaphore signal thread true up var wait while
+  and assert break broadcast condition const down else enter false finally if loop me monitor not
+  or repeat semaphore signal thread true up var wait while
   """
 
 type Meaning =
@@ -23,7 +23,15 @@ type Meaning =
   | thread
 
 // A body that's still being read, so some of its jumps have yet to land.
-type Draft { code: List<Statement> = [], local_count: Size = 1 }
+type Draft {
+  code: List<Statement> = [],
+  local_count: Size = 1,
+  loops: List<Loop> = [],   // Those that are open, from the outermost.
+  breaks: List<Size> = [],  // The statements that lead out of those loops, and have yet to land.
+}
+
+// Only a `repeat` has a counter.
+data Loop { counter: Size? }
 
 type Parser {
   tokens: Tokens,
@@ -117,6 +125,7 @@ fn Parser.declare_monitor(edit self) {
     } else if @tokens.eat("condition") {
       @declare_condition(monitor)
     } else if not @tokens.eat(";") {
+      @refuse_stray_break()
       fail @tokens.expected("`var`, `condition` or `}`")
     }
   }
@@ -141,7 +150,7 @@ fn Parser.declare_thread(edit self) {
 
   @body = Draft {}
   @block()
-  Draft { code, local_count } = @body.take() else panic("the body was just read")
+  Draft { code, local_count, .. } = @body.take() else panic("the body was just read")
   @program.bodies.push(Body { code, local_count })
 }
 
@@ -170,6 +179,7 @@ fn Parser.declaration(edit self) {
   } else if @tokens.eat("finally") {
     @declare_final_assertion(start)
   } else if not @tokens.eat(";") {
+    @refuse_stray_break()
     fail @tokens.expected("`const`, `var`, `semaphore`, `monitor`, `thread` or `finally`")
   }
 }

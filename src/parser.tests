@@ -34,6 +34,16 @@ test mistake_in {
   `thread a { enter a {} }`                => "1:18 `a` isn't a monitor"
   `thread a { signal a }`                  => "1:19 `a` isn't a condition"
   `thread a {} finally assert me`          => "1:28 expected a value, but found `me`"
+  `thread a { break }`                     => "1:12 `break` must be inside a loop"
+  `thread a { loop {} break }`             => "1:20 `break` must be inside a loop"
+  `thread a { loop {} } thread b { if 0 { break } }` => "1:40 `break` must be inside a loop"
+  `monitor m {} thread a { enter m { break } }` => "1:35 `break` must be inside a loop"
+  `thread a { loop {} } break`             => "1:22 `break` must be inside a loop"
+  `monitor m { break }`                    => "1:13 `break` must be inside a loop"
+  `thread a { loop { break; x = 1 } }`     => "1:26 `x` isn't declared above"
+  `thread a { loop { var break } }`        => "1:23 expected a new name, but found `break`"
+  `thread a { loop { continue } }`         => "1:19 `continue` isn't declared above"
+  `var breaks thread a { assert 1, "break" }` => "none"
 }
 
 expect mistake_in("thread a \{" + "loop \{".repeat(500)).ends_with("this is nested over 100 deep")
@@ -76,6 +86,7 @@ fn has_endless_turns(statement: Str) -> Bool {
 
 test has_endless_turns {
   `loop {}`            => true
+  `loop { break }`     => true
   `while true {}`      => true
   `while N - 1 > 0 {}` => true
   `while false {}`     => false

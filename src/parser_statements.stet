@@ -27,6 +27,7 @@ fn Parser.land_here(edit self, from: Size) {
   action = match action {
     :branch(condition, _) => :branch(condition, here)
     :repeat(counter, times, _) => :repeat(counter, times, here)
+    :exit_loop(counter, _) => :exit_loop(counter, here)
     :jump(_) => :jump(here)
     else => panic("only these skip ahead")
   }
@@ -47,6 +48,13 @@ fn Parser.block(edit self) {
   while @names.size > outer_names { @names.swap_remove(copy @names.key_at(@names.size - 1)) }
 }
 
+// Reads a block, and returns the breaks that lead out of it, for the caller to land.
+fn Parser.block_with_breaks(edit self) -> List<Size> {
+  earlier = @current_body().breaks.size
+  @block()
+  @current_body().breaks.split_off(earlier)
+}
+
 fn Parser.statement(edit self) {
   start = @tokens.at
   first = @tokens.peek()
@@ -56,6 +64,7 @@ fn Parser.statement(edit self) {
     "var" => @local_declaration(start)
     "if" => @if_statement()
     "while" | "loop" | "repeat" => @loop_statement(start)
+    "break" => @break_statement(start)
     "down" | "up" => @semaphore_statement(start)
     "enter" => @enter_statement(start)
     "wait" | "signal" | "broadcast" => @condition_statement(start)
@@ -147,11 +156,38 @@ fn Parser.loop_statement(edit self, start: Size) {
 
   top = @here()
   is_endless = action is :branch(test, _) and always_passes(test)
+  counter: Size? = if action is :repeat(slot, _, _) { slot } else { none }
   @emit(action, start)
   @current_body().code[top].begins_endless_turn = is_endless
-  @block()
+  @current_body().loops.push(Loop { counter })
+  breaks = @block_with_breaks()
+  _ = @current_body().loops.pop()
   @emit(:jump(top), @tokens.at - 1)
   @land_here(top)
+  for from in breaks { @land_here(from) }
+}
+
+// Fails if the next word is a `break` that's in no loop.
+fn Parser.refuse_stray_break(self) {
+  token = @tokens.peek()
+  is_in_a_loop = @body is some(body) and not body.loops.is_empty()
+  if token.text == "break" and not is_in_a_loop {
+    fail @tokens.error_at(token, "`break` must be inside a loop")
+  }
+}
+
+// Adds a statement that skips to the end of the innermost loop or `enter` block.
+fn Parser.emit_break(edit self, take action: Action, start: Size) {
+  here = @here()
+  @current_body().breaks.push(here)
+  @emit(action, start)
+}
+
+fn Parser.break_statement(edit self, start: Size) {
+  @refuse_stray_break()
+  @tokens.demand("break")
+  innermost = @current_body().loops.last() else panic("a stray break was refused")
+  @emit_break(:exit_loop(innermost.counter, 0), start)
 }
 
 fn Parser.semaphore_statement(edit self, start: Size) {
@@ -174,10 +210,24 @@ fn Parser.enter_statement(edit self, start: Size) {
 
   @emit(:enter(monitor), start)
   @inside.push(monitor)
-  @block()
+  breaks = @block_with_breaks()
   source = Source { line: @tokens.line_of(@tokens.at - 1), text: "leave {token.text}" }
-  @current_body().code.push(Statement { action: :leave(monitor), source, inside: @inside })
+  leave = Statement { action: :leave(monitor), source, inside: @inside }
+  @current_body().code.push(leave)
   _ = @inside.pop()
+  if not breaks.is_empty() { @add_way_out(breaks, leave) }
+}
+
+// The breaks in an `enter` block have to leave its monitor too. They land on a second `leave`,
+// which goes on out of the loop, and which a thread that reaches the block's end skips.
+fn Parser.add_way_out(edit self, breaks: [Size], take leave: Statement) {
+  closing_brace = @tokens.at - 1
+  skip = @here()
+  @emit(:jump(0), closing_brace)
+  for from in breaks { @land_here(from) }
+  @current_body().code.push(leave)
+  @emit_break(:jump(0), closing_brace)
+  @land_here(skip)
 }
 
 fn Parser.condition_statement(edit self, start: Size) {

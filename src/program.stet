@@ -10,6 +10,8 @@ pub type Action =
   | update(Variable, Expr)  // An assignment that reads in one step, and writes in the next.
   | branch(Expr, otherwise: Size)
   | repeat(counter: Size, times: Int, done: Size)
+  // A `break`, which has a counter if it ends a `repeat`.
+  | exit_loop(counter: Size?, target: Size)
   | jump(target: Size)
   | assertion(Assertion)
   | down(Reference)
@@ -64,6 +66,7 @@ pub fn is_well_nested_at(code: [Statement], at: Size) -> Bool {
     :wait(monitor, _) | :signal(monitor, _) | :broadcast(monitor, _) =>
       here.has(monitor) and next == here
     :branch(_, target) | :repeat(_, _, target) => next == here and inside_at(code, target) == here
+    :exit_loop(_, target) => target > at and inside_at(code, target) == here
 
     // Only a loop jumps back, and to its test, so a run of jumps has an end.
     :jump(target) =>

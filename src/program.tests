@@ -27,6 +27,7 @@ test "only enter and leave cross the edge of a monitor's block" {
   expect not accepts([(:enter(0), [])])
   expect not accepts([(:branch(:number(1), 2), []), (:enter(0), []), (:leave(0), [0])])
   expect not accepts([(:enter(0), []), (:jump(3), [0]), (:leave(0), [0])])
+  expect not accepts([(:enter(0), []), (:exit_loop(none, 3), [0]), (:leave(0), [0])])
   expect not accepts([(:enter(0), []), (:leave(1), [0])])
 }
 
@@ -36,3 +37,4 @@ test "a thread can't enter a monitor twice, or signal from outside it" {
 }
 
 expect not accepts([(:jump(1), []), (:jump(0), [])])
+expect not accepts([(:exit_loop(none, 0), [])])

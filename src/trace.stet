@@ -81,6 +81,7 @@ fn effect(program: Program, state: State, event: Event) -> Text {
     :tested(is_true) => "{is_true}"
     :began_turn(turn) => "turn {turn}"
     :ended_turns => "done"
+    :left_loop => "leaves the loop"
     :asserted => "holds"
     :went_down(slots, slot, true) => "gets through {slot_name(slots, slot)}"
     :went_down(slots, slot, false) => "blocks on {slot_name(slots, slot)}"

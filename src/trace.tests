@@ -62,3 +62,17 @@ test "semaphores show their counts and their waiters" {
 
 expect effects_of(`var x thread t { repeat 1 { x = x + 1 } if x { assert x } }`, :mesa, [0; 6])
   == ["turn 1", "reads, and will write 1 to x", "x is now 1", "done", "true", "holds"]
+
+test "a break is a step, and so is leaving each monitor on its way out" {
+  source = [
+    `monitor m {} monitor n {}`,
+    `thread t { loop { enter m { enter n { break`,
+    `} assert false`,
+    `} assert false } }`,
+  ].join("\n")
+  expect steps_of(source, :mesa, [0; 6])[3..].map(text => "{text.lines()[0]}") == [
+    "   4  t, line 2: break  -> leaves the loop",
+    "   5  t, line 3: leave n  -> n is free",
+    "   6  t, line 4: leave m  -> m is free",
+  ]
+}
