@@ -2,7 +2,7 @@
 import ./comparison { Request }
 import ./machine { State }
 import ./model { Finding, Model, model_of }
-import ./model_programs { Op, Team, Value, source_of }
+import ./model_programs { Op, Team, Value, first_line, source_of }
 import ./parser
 import ./program { Program }
 import ./runner { Plan }
@@ -45,6 +45,11 @@ pub fn follow(teams: [Team], setting: Setting, seed: Int) {
   var model = model_of(teams, setting)
   outcome = runner.run(program, setting, Plan { seed, max_steps: 200 }, (step, state) => {
     expect model.movers().has(step.move.thread) and not model.is_deadlocked()
+
+    // A waiter in the model has already passed its `wait`.
+    mover = model.now.threads[step.move.thread]
+    is_waking = model.now.aside.any(it => it.0 == step.move.thread)
+    expect step.source.line == first_line(teams, mover.team) + mover.at - Int(is_waking)
     model.step(step.move.thread, step.move.wakes)
     expect not model.now.has_failed
     expect_same(state, model)

@@ -18,6 +18,7 @@ pub data Thread {
   locals: [Int; 4] = [0; 4],
   turns: List<Int>,               // For each line that's a `repeat`, the turn that it's in.
   unwritten: (Int, Int)? = none,  // A shared cell, and the value that's on its way there.
+  is_breaking: Bool = false,      // It has monitors to leave on its way out of a loop.
 }
 
 // Two of these are equal exactly if they're the same state of the program.
@@ -206,6 +207,32 @@ fn Model.skip_block(edit self, thread: Int, line: Int) {
   @now.threads[thread].at = closer(@ops(thread), line) + 1
 }
 
+// The lines that open and close the innermost loop around this one.
+pub fn loop_around(ops: [Op], line: Int) -> (Int, Int) {
+  var top = line - 1
+  while ops[top] is not (:begin_while(_) | :begin_loop | :begin_repeat(_))
+      or closer(ops, top) < line {
+    top -= 1
+  }
+
+  (top, closer(ops, top))
+}
+
+// Skips the rest of the loop, but stops at the end of a monitor's block that the thread is in.
+fn Model.break_from(edit self, thread: Int, line: Int) {
+  ops = @ops(thread)
+  (top, bottom) = loop_around(ops, line)
+  var at = line + 1, skipped_blocks = 0
+  while at <= bottom and not (ops[at] is :leave(_) and skipped_blocks == 0) {
+    skipped_blocks += Int(ops[at] is :enter(_)) - Int(ops[at] is :leave(_))
+    at += 1
+  }
+
+  @now.threads[thread].at = at
+  @now.threads[thread].is_breaking = at <= bottom
+  @now.threads[thread].turns[top] = 0
+}
+
 // Passing the end of a block isn't a step.
 fn Model.pass_braces(edit self, thread: Int) {
   while @ops(thread).get(@now.threads[thread].at) is some(op) and closes(op) {
@@ -252,7 +279,9 @@ fn Model.run_line(edit self, thread: Int, chosen: Int?) {
       @now.threads[thread].turns[line] = turn
       if turn == 0 { @skip_block(thread, line) }
     }
-    :leave(_) | :begin_loop => {}
+    :break_out => @break_from(thread, line)
+    :leave(_) => if @now.threads[thread].is_breaking { @break_from(thread, line) }
+    :begin_loop => {}
     :begin_else | :end => panic("braces have been passed")
   }
 }

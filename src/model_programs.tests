@@ -32,6 +32,7 @@ pub type Op =
   | begin_while(Value)
   | begin_loop
   | begin_repeat(Int)
+  | break_out
   | end
 
 // One thread, or an array of them.
@@ -80,9 +81,13 @@ fn Op.written(self) -> Text {
     :begin_while(test) => "while {test.written()} \{"
     :begin_loop => "loop \{"
     :begin_repeat(times) => "repeat {times} \{"
+    :break_out => "break"
     :leave(_) | :end => "}"
   }
 }
+
+// The line of the text at which a team's first op stands.
+pub fn first_line(teams: [Team], team: Int) -> Int { 3 + teams[..team].sum(it => it.ops.size + 2) }
 
 pub fn source_of(teams: [Team]) -> Text {
   var source = "{declarations}\n"
