@@ -150,8 +150,8 @@ spec fn State.threads_follow(
   }
 }
 
-// Only an assignment changes a variable that threads share, and an assertion just goes on to the
-// next statement.
+// Only an assignment changes a variable that threads share. An assertion just goes on to the next
+// statement, and a break just skips ahead and forgets which turn its `repeat` was in.
 spec fn State.has_no_stray_effect(self, before: State, program: Program, thread: Int) -> Bool {
   match before.action_of(program, thread) {
     some(:assign(_, _) | :update(_, _)) => true
@@ -160,6 +160,15 @@ spec fn State.has_no_stray_effect(self, before: State, program: Program, thread:
       and @threads.get(thread) is some(now)
       and now.at == landing(code_of(program, thread), was.at + 1)
       and now.locals == was.locals
+    some(:exit_loop(counter, target)) => @shared == before.shared
+      and before.threads.get(thread) is some(was)
+      and @threads.get(thread) is some(now)
+      and now.at == landing(code_of(program, thread), target)
+      and if counter is some(slot) {
+        differs_only_at(now.locals, was.locals, slot) and now.locals[slot] == 0
+      } else {
+        now.locals == was.locals
+      }
     else => @shared == before.shared
   }
 }

@@ -66,7 +66,7 @@ pub fn is_well_nested_at(code: [Statement], at: Size) -> Bool {
     :wait(monitor, _) | :signal(monitor, _) | :broadcast(monitor, _) =>
       here.has(monitor) and next == here
     :branch(_, target) | :repeat(_, _, target) => next == here and inside_at(code, target) == here
-    :exit_loop(_, target) => target > at and inside_at(code, target) == here
+    :exit_loop(_, target) => next == here and target > at and inside_at(code, target) == here
 
     // Only a loop jumps back, and to its test, so a run of jumps has an end.
     :jump(target) =>
