@@ -52,3 +52,14 @@ echo 'monitor m { var open; condition c }
   thread boss { enter m { open = true; signal c } }' > sleepers
 check 0 'Finished after' run sleepers --any-waiter --spurious --quiet
 check 3 'mesa --any-waiter --spurious: undecided' assumptions sleepers --memory 16
+
+# Any of these breaks has 97 monitors to leave, which is as deep as blocks may nest.
+{
+  seq 97 | sed 's/.*/monitor m& {}/'
+  echo 'var x thread t { loop {'
+  seq 97 | sed 's/.*/enter m& {/'
+  yes 'if x == 99999 { break } x = x + 1' | head -n 100000
+  yes '}' | head -n 99
+} > breaks
+check 0 'Finished after 300,194 steps' run breaks --quiet
+check 3 'Undecided' compare breaks --memory 16
