@@ -960,3 +960,58 @@ test "a break has to be in a loop, and can't be a name" with scenarios {
     }
   })
 }
+
+test "two threads that spin until a break are stuck" with scenarios {
+  source = [
+    `var wants[2]`,
+    `thread t[2] {`,
+    `  wants[me] = true`,
+    `  loop { if not wants[1 - me] { break } }`,
+    `  wants[me] = false`,
+    `}`,
+  ]
+
+  expect_output("compare flags.wake", source, exit_code: 1, [
+    "Under hoare, a signal hands the monitor over at once.",
+    "  Stuck for good after 2 steps.",
+    "    t.0, line 4: loop  -> spins",
+    "    t.1, line 4: loop  -> spins",
+    "  To watch it: wakeup run flags.wake --signal hoare --schedule t.0,t.1",
+    "",
+    "Under mesa, a signal only makes a waiter ready.",
+    "  Stuck for good after 2 steps.",
+    "    t.0, line 4: loop  -> spins",
+    "    t.1, line 4: loop  -> spins",
+    "  To watch it: wakeup run flags.wake --signal mesa --schedule t.0,t.1",
+    "",
+    "The program is broken under both rules.",
+  ])
+}
+
+test "a `while true` that only hoare lets a thread leave relies on the hand-over" with scenarios {
+  source = [
+    `monitor m { var go; var asleep; condition c }`,
+    `var done`,
+    `thread worker {`,
+    `  enter m { asleep = 1; while not go { wait c } }`,
+    `  done = 1`,
+    `}`,
+    `thread boss {`,
+    `  while true { enter m { if asleep { go = 1; signal c; go = 0; break } } }`,
+    `  while true { if done { break } }`,
+    `}`,
+  ]
+
+  expect_output("compare pulse.wake", source, exit_code: 1, [
+    "Under hoare, a signal hands the monitor over at once.",
+    "  No schedule fails or deadlocks, in all 34 states.",
+    "",
+    "Under mesa, a signal only makes a waiter ready.",
+    "  Stuck for good after 15 steps.",
+    "    worker, line 4: wait c  -> waits for a signal on c",
+    "    boss, line 9: while true  -> spins",
+    "  To watch it: wakeup run pulse.wake --signal mesa --schedule worker:4,boss:8,worker:3",
+    "",
+    "The program relies on a signal handing the monitor over at once.",
+  ])
+}
