@@ -1,11 +1,12 @@
 // Programs that use the whole language meet the model here: random ones, and bounded buffers.
 import random
 import ./agreement { compare_searches, follow }
-import ./model { loop_around }
+import ./model { is_constant, loop_around }
 import ./model_programs { Name, Op, Team, Value, first_line, source_of }
 import ./monitor { Rule }
 import ./parser
 import ./runner { Plan }
+import ./search
 import ./setting { Setting }
 
 const mesa = Setting { rule: :mesa }
@@ -192,6 +193,32 @@ test "threads that spin end in every way" {
   expect findings.count(it => it is :stuck(steps) and steps > 5) >= 10
   expect findings.count(it => it is :safe(states, true) and states > 50) >= 10
   expect findings.count(it => it is :safe(states, false) and states > 50) >= 10
+}
+
+// Rewrites each `while` that tests a variable as an `opener` that begins `if not test { break }`.
+fn with_breaks_for_tests(teams: [Team], opener: Op) -> List<Team> {
+  teams.map(team => {
+    var ops = List<Op>()
+    for op in team.ops {
+      if op is :begin_while(test) and not is_constant(test) {
+        ops.append([opener, :begin_if(:opposite(test)), :break_out, :end])
+      } else {
+        ops.push(op)
+      }
+    }
+
+    Team { ..team, ops }
+  })
+}
+
+test "a spin gets the same verdict with `break` as with `while`" {
+  teams = spinning_teams(each(0..200))
+  rewritten = with_breaks_for_tests(teams, each(:begin_loop, :begin_while(:number(1))))
+  grades = [teams, rewritten].map(it => {
+    search.search(parser.parse(source_of(it)), mesa, 100_000_000).grade()
+  })
+
+  expect grades[1] == grades[0]
 }
 
 // Loops, branches and monitors' blocks nest in any order, and a break may be anywhere in a loop.

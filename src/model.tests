@@ -306,7 +306,7 @@ pub fn Model.step(edit self, thread: Int, chosen: Int? = none) {
   @now.aside.sort_by(it => "{it.1}")
 }
 
-fn is_constant(value: Value) -> Bool {
+pub fn is_constant(value: Value) -> Bool {
   match value {
     :number(_) => true
     :me | :of(_) => false
@@ -316,11 +316,19 @@ fn is_constant(value: Value) -> Bool {
   }
 }
 
+fn has_own_break(ops: [Op], top: Int) -> Bool {
+  any line in top..closer(ops, top) { ops[line] is :break_out and loop_around(ops, line).0 == top }
+}
+
 // Whether the thread has finished, or its next step begins a turn of an endless loop.
 fn Model.gets_on(self, thread: Int) -> Bool {
-  @place_of(thread) is none and match @ops(thread).get(@now.threads[thread].at) {
-    none | some(:begin_loop) => true
-    some(:begin_while(test)) => is_constant(test) and @value(thread, test) != 0
+  ops = @ops(thread)
+  line = @now.threads[thread].at
+  @place_of(thread) is none and match ops.get(line) {
+    none => true
+    some(:begin_loop) => not has_own_break(ops, line)
+    some(:begin_while(test)) =>
+      is_constant(test) and @value(thread, test) != 0 and not has_own_break(ops, line)
     else => false
   }
 }
