@@ -1,12 +1,7 @@
 # Notes
 
 ## Open questions about the spec
-- Is a `loop` that has a `break` still an endless loop? It is, since the ticket leaves README.md's
-  definition alone. So a thread that spins forever in `loop { if ready { break } }` gets on at every
-  turn, and isn't called stuck, though one in `while not ready { }` is.
-- How does a `break` get out of an `enter` block that's inside its loop? The ticket doesn't say.
-  Leaving a monitor is always a step, so the thread keeps its monitors for the `break` itself, and
-  then leaves each in a step of its own, innermost first, at the line of the block's `}`.
+None.
 
 ## Rules that must always hold
 1. At most one thread is active inside a monitor, with any options.
@@ -19,7 +14,8 @@
 6. The same program, rule, options and schedule or seed always give the same run.
 7. A program is never called correct if some schedule breaks it, and a schedule that's said to
    break it does. The command that's printed replays it, with its options.
-8. A program is never called safe if some schedule leaves a thread stuck, as README.md defines it.
+8. A program is never called safe if some schedule leaves a thread stuck, as README.md defines it,
+   whether it spins with `while` or with `break`.
 9. After a schedule that's said to leave threads stuck, no steps that need no option let a listed
    thread get on.
 10. Luck is never counted on. `--any-waiter` and `--spurious` let more states be reached, but whether
@@ -27,8 +23,7 @@
 11. A program that's broken or stuck without an option is never called safe with it.
 12. After a `break`, a thread runs no more of that loop until it comes to the loop afresh. It only
     leaves the monitors that it entered inside the loop, and it keeps any others.
-13. A program that doesn't use the word `break` gives every answer as it did before there was one,
-    for seeds too.
+13. No change to the tool alters what a `run` prints, for any seed or schedule.
 
 ## Other rules that a user would notice
 - Under mesa, a signaled waiter has to enter again in a step of its own, so any thread may get in
@@ -48,6 +43,8 @@
 - Under hoare, a broadcast gives the monitor to each waiter in turn, ahead of the urgent queue.
 - Blocks of different monitors may nest, and a `wait` gives up only its condition's monitor.
   Entering a monitor from inside its own block is refused.
+- A thread keeps its monitors for a `break` itself. It then leaves those that it entered inside the
+  loop, innermost first, each at the line of its block's `}`.
 - A `repeat` that a thread broke out of starts from its first turn the next time. Statements straight
   after a `break` are allowed, and never run.
 - A `break` that's in no loop is a mistake in the program's text, even where it could never run.

@@ -86,7 +86,6 @@ fn has_endless_turns(statement: Str) -> Bool {
 
 test has_endless_turns {
   `loop {}`            => true
-  `loop { break }`     => true
   `while true {}`      => true
   `while N - 1 > 0 {}` => true
   `while false {}`     => false
@@ -96,4 +95,15 @@ test has_endless_turns {
   `while me == 0 {}`   => false
   `repeat N {}`        => false
   `if true {}`         => false
+}
+
+test "a loop with a break of its own isn't endless, even if the break could never run" {
+  body = each(`break`, `if false { break }`, `if x {} else { break }`, `repeat 2 {} break`)
+  expect not has_endless_turns("{each(`loop`, `while true`)} \{ {body} }")
+}
+
+test "a break doesn't stop any other loop from being endless" {
+  expect has_endless_turns("loop \{ {each(`loop`, `while x`, `repeat 2`)} \{ break } }")
+  expect has_endless_turns(`loop { if x { break } loop {} }`)
+  expect has_endless_turns(`loop { break } loop {}`)
 }

@@ -155,13 +155,13 @@ fn Parser.loop_statement(edit self, start: Size) {
   }
 
   top = @here()
-  is_endless = action is :branch(test, _) and always_passes(test)
+  has_passing_test = action is :branch(test, _) and always_passes(test)
   counter: Size? = if action is :repeat(slot, _, _) { slot } else { none }
   @emit(action, start)
-  @current_body().code[top].begins_endless_turn = is_endless
   @current_body().loops.push(Loop { counter })
   breaks = @block_with_breaks()
   _ = @current_body().loops.pop()
+  @current_body().code[top].begins_endless_turn = has_passing_test and breaks.is_empty()
   @emit(:jump(top), @tokens.at - 1)
   @land_here(top)
   for from in breaks { @land_here(from) }

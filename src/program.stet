@@ -28,7 +28,7 @@ pub data Statement {
   action: Action,
   source: Source,
   inside: List<Size>,                 // The monitors whose blocks surround the statement.
-  begins_endless_turn: Bool = false,  // It's the test of an endless loop, and it always passes.
+  begins_endless_turn: Bool = false,  // It's the test of a loop that nothing leads out of.
 }
 
 // The threads of an array share one body. Local variable 0 is `me`.

@@ -30,6 +30,9 @@ test stuck_on {
   `var x thread t { while not x { while false {} } }`              => ("", [0])
   `var x thread t { while not x { loop {} } }`                     => none
   `var x thread t { loop { if x { x = 0 } } }`                     => none
+  `var x thread t { loop { if x { break } } }`                     => ("", [0])
+  `var x thread t { loop { loop { if x { break } } } }`            => ("t", [0])
+  `var x thread t { loop { loop { if not x { break } } } }`        => none
   `var x thread t[2] { while me == 1 {} }`                         => ("t.0", [1])
   `semaphore s = 0 thread a { down s } thread b { loop {} }`       => ("a", [0])
   `semaphore s = 0 thread a { down s } thread b { up s; loop {} }` => none
