@@ -1015,3 +1015,33 @@ test "a `while true` that only hoare lets a thread leave relies on the hand-over
     "The program relies on a signal handing the monitor over at once.",
   ])
 }
+
+test "an option that only breaks a program under hoare is an assumption too" with scenarios {
+  source = [
+    `monitor m { var n; var go; var done; condition c }`,
+    `thread a { enter m { n = 1; while not go { wait c } } }`,
+    `thread b { enter m { if n == 1 and not go { n = 2; while not go { wait c }; assert done } } }`,
+    `thread s { enter m { go = true; signal c; done = true; broadcast c } }`,
+  ]
+
+  expect_output("assumptions late.wake", source, exit_code: 1, [
+    "hoare: safe",
+    "mesa: safe",
+    "mesa --any-waiter: safe",
+    "mesa --spurious: safe",
+    "mesa --any-waiter --spurious: safe",
+    "hoare --any-waiter: broken",
+    "  Assertion failed at step 14.",
+    "    b, line 3: assert done",
+    "    where done = 0",
+    "  To watch it: wakeup run late.wake --signal hoare --any-waiter --schedule a:4,b:5,s:2,s@b,b:2",
+    "hoare --spurious: broken",
+    "  Assertion failed at step 15.",
+    "    b, line 3: assert done",
+    "    where done = 0",
+    "  To watch it: wakeup run late.wake --signal hoare --spurious --schedule a:4,b:5,s:2,a,s,b:2",
+    "",
+    "It relies on a signal waking the longest waiter.",
+    "It relies on no waiter waking without a signal.",
+  ])
+}
