@@ -1,3 +1,5 @@
+import ./monitor { Rule }
+
 // Gives these grades in turn, and returns the settings that were asked about.
 fn settings_tried(grades: [Grade]) -> Text {
   var asked = List<Text>()
@@ -52,9 +54,21 @@ test "every conclusion that applies is given, in order" {
   ]
 }
 
-test "a program is only cleared if all five settings are safe, and something is always said" {
-  grades = try_settings(_ => each(Grade.all))
+test "a program is cleared just if every setting was found safe, and something is always said" {
+  var safe = Set<Setting>()
+  grades = try_settings(setting => {
+    grade = each(Grade.all)
+    if grade == :safe { safe.add(setting) }
+    grade
+  })
+
+  is_always_safe = Rule.all.all(rule => [false, true].all(any_waiter => {
+    [false, true].all(spurious => safe.has(Setting { rule, any_waiter, spurious }))
+  }))
+
   expect not grades.conclusions().is_empty()
-  expect grades.conclusions().has("It relies on none of these assumptions.")
-    == (grades.list() == [Grade.safe; 5])
+  expect grades.conclusions().has("It relies on none of these assumptions.") == is_always_safe
+
+  // The exit code comes from this list.
+  expect grades.list().all(grade => grade == :safe) == is_always_safe
 }
