@@ -24,6 +24,8 @@ None.
 12. After a `break`, a thread runs no more of that loop until it comes to the loop afresh. It only
     leaves the monitors that it entered inside the loop, and it keeps any others.
 13. No change to the tool alters what a `run` prints, for any seed or schedule.
+14. "It relies on none of these assumptions" is said only of a program that's safe under both rules,
+    with any options.
 
 ## Other rules that a user would notice
 - Under mesa, a signaled waiter has to enter again in a step of its own, so any thread may get in

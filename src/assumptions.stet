@@ -1,14 +1,20 @@
 // Which settings to try a program under, and what their grades show that it relies on.
+import ./monitor { Rule }
 import ./search { Grade }
 import ./setting { Setting }
 
-// A grade is none if its setting wasn't tried.
-pub data Grades {
-  hoare: Grade,
-  mesa: Grade,
-  any_waiter: Grade? = none,
-  spurious: Grade? = none,
-  both_options: Grade? = none,
+// `options` has an item for each rule that they were tried under.
+pub data Grades { hoare: Grade, mesa: Grade, options: List<OptionGrades> = [] }
+
+// Both together aren't tried if one alone broke the program.
+pub data OptionGrades { any_waiter: Grade, spurious: Grade, both: Grade? = none }
+
+fn try_options<E>(rule: Rule, grade: fn(Setting) -> Grade fails E) -> OptionGrades {
+  any_waiter = grade(Setting { rule, any_waiter: true })
+  spurious = grade(Setting { rule, spurious: true })
+  if any_waiter == :broken or spurious == :broken { return OptionGrades { any_waiter, spurious } }
+  both = grade(Setting { rule, any_waiter: true, spurious: true })
+  OptionGrades { any_waiter, spurious, both }
 }
 
 // Options are only tried on top of a setting that isn't broken, as they can't mend one that is.
@@ -19,18 +25,20 @@ pub fn try_settings<E>(grade: fn(Setting) -> Grade fails E) -> Grades {
   }
 
   if grades.hoare == :broken and grades.mesa == :broken { return grades }
-  plain = Setting { rule: if grades.mesa == :broken { :hoare } else { :mesa } }
-  grades.any_waiter = grade(Setting { ..plain, any_waiter: true })
-  grades.spurious = grade(Setting { ..plain, spurious: true })
-  if grades.any_waiter == :broken or grades.spurious == :broken { return grades }
-  grades.both_options = grade(Setting { ..plain, any_waiter: true, spurious: true })
+  grades.options.push(try_options(if grades.mesa == :broken { :hoare } else { :mesa }, grade))
+
+  // An option that does no harm under mesa can still break a program under hoare.
+  if grades.are_all_safe() { grades.options.push(try_options(:hoare, grade)) }
   grades
 }
 
 pub fn Grades.list(self) -> List<Grade> {
-  all: [Grade?; 5] = [@hoare, @mesa, @any_waiter, @spurious, @both_options]
+  var all: List<Grade?> = [@hoare, @mesa]
+  for tried in @options { all.append([tried.any_waiter, tried.spurious, tried.both]) }
   all.filter_map(grade => grade)
 }
+
+fn Grades.are_all_safe(self) -> Bool { @list().all(grade => grade == :safe) }
 
 pub fn Grades.conclusions(self) -> List<Str> {
   lines: List<(Str, Bool)> = [
@@ -40,11 +48,14 @@ pub fn Grades.conclusions(self) -> List<Str> {
       @hoare != :broken and @mesa == :broken,
     ),
     ("It relies on the signaler keeping the monitor.", @hoare == :broken and @mesa != :broken),
-    ("It relies on a signal waking the longest waiter.", @any_waiter == :broken),
-    ("It relies on no waiter waking without a signal.", @spurious == :broken),
-    ("It breaks with both options together.", @both_options == :broken),
+    (
+      "It relies on a signal waking the longest waiter.",
+      @options.any(it => it.any_waiter == :broken),
+    ),
+    ("It relies on no waiter waking without a signal.", @options.any(it => it.spurious == :broken)),
+    ("It breaks with both options together.", @options.any(it => it.both == :broken)),
     ("Some schedules weren't tried. Raise --memory to try more.", @list().has(:undecided)),
-    ("It relies on none of these assumptions.", @list().all(grade => grade == :safe)),
+    ("It relies on none of these assumptions.", @are_all_safe()),
   ]
 
   lines.filter(line => line.1).map(line => line.0)

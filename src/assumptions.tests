@@ -1,5 +1,3 @@
-import ./monitor { Rule }
-
 // Gives these grades in turn, and returns the settings that were asked about.
 fn settings_tried(grades: [Grade]) -> Text {
   var asked = List<Text>()
@@ -13,10 +11,13 @@ fn settings_tried(grades: [Grade]) -> Text {
 
 expect settings_tried([:broken, :broken]) == "hoare, mesa"
 
+const five_safe = [Grade.safe; 5]
+const first_five = "hoare, mesa, mesa --any-waiter, mesa --spurious, mesa --any-waiter --spurious"
+
 test "the options are tried under mesa unless it's broken, and together unless one breaks it" {
   unbroken = each(Grade.safe, :undecided)
-  expect settings_tried([each(Grade.all), unbroken, unbroken, each(:safe, :undecided), :safe])
-    == "hoare, mesa, mesa --any-waiter, mesa --spurious, mesa --any-waiter --spurious"
+  five = [each(Grade.all), unbroken, unbroken, each(:safe, :undecided), each(Grade.all)]
+  if five != five_safe { expect settings_tried(five) == first_five }
   expect settings_tried([unbroken, :broken, unbroken, unbroken, :safe])
     == "hoare, mesa, hoare --any-waiter, hoare --spurious, hoare --any-waiter --spurious"
   for (first, second) in [
@@ -27,6 +28,13 @@ test "the options are tried under mesa unless it's broken, and together unless o
     expect settings_tried([:safe, :safe, first, second])
       == "hoare, mesa, mesa --any-waiter, mesa --spurious"
   }
+}
+
+test "after five safe settings, the options are tried under hoare in the same way" {
+  alone = [each(Grade.all), each(Grade.all)]
+  together = if alone.has(:broken) { "" } else { ", hoare --any-waiter --spurious" }
+  expect settings_tried(five_safe[..] + alone + [Grade.safe])
+    == "{first_five}, hoare --any-waiter, hoare --spurious{together}"
 }
 
 fn conclusions_on(grades: [Grade]) -> List<Text> {
@@ -52,6 +60,13 @@ test "every conclusion that applies is given, in order" {
     "It breaks with both options together.",
     "Some schedules weren't tried. Raise --memory to try more.",
   ]
+}
+
+test "an option's grade counts the same under hoare as under mesa" {
+  var options: List<Grade> = [each(Grade.all), each(Grade.all)]
+  if not options.has(:broken) { options.push(each(Grade.all)) }
+  if options.all(grade => grade == :safe) { return }
+  expect conclusions_on(five_safe + options) == conclusions_on([Grade.safe, :safe] + options)
 }
 
 test "a program is cleared just if every setting was found safe, and something is always said" {

@@ -679,6 +679,9 @@ test "a broadcast and a `while` rely on nothing" with scenarios {
     "mesa --any-waiter: safe",
     "mesa --spurious: safe",
     "mesa --any-waiter --spurious: safe",
+    "hoare --any-waiter: safe",
+    "hoare --spurious: safe",
+    "hoare --any-waiter --spurious: safe",
     "",
     "It relies on none of these assumptions.",
   ])
@@ -938,6 +941,9 @@ test "a loop with a break can test again after a `wait`" with scenarios {
     "mesa --any-waiter: safe",
     "mesa --spurious: safe",
     "mesa --any-waiter --spurious: safe",
+    "hoare --any-waiter: safe",
+    "hoare --spurious: safe",
+    "hoare --any-waiter --spurious: safe",
     "",
     "It relies on none of these assumptions.",
   ])
