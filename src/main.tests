@@ -1051,3 +1051,29 @@ test "an option that only breaks a program under hoare is an assumption too" wit
     "It relies on no waiter waking without a signal.",
   ])
 }
+
+test "assumptions says that no schedule finishes, which still counts as safe" with scenarios {
+  source = [
+    `var turn`,
+    `thread t[2] {`,
+    `  loop {`,
+    `    loop { if turn == me { break } }`,
+    `    turn = 1 - me`,
+    `  }`,
+    `}`,
+    `finally assert false`,
+  ]
+
+  expect_output("assumptions turns.wake", source, exit_code: 0, [
+    "hoare: safe, but no schedule finishes",
+    "mesa: safe, but no schedule finishes",
+    "mesa --any-waiter: safe, but no schedule finishes",
+    "mesa --spurious: safe, but no schedule finishes",
+    "mesa --any-waiter --spurious: safe, but no schedule finishes",
+    "hoare --any-waiter: safe, but no schedule finishes",
+    "hoare --spurious: safe, but no schedule finishes",
+    "hoare --any-waiter --spurious: safe, but no schedule finishes",
+    "",
+    "It relies on none of these assumptions.",
+  ])
+}
