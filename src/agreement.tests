@@ -10,6 +10,8 @@ import ./schedule { Schedule }
 import ./search
 import ./setting { Setting }
 
+const request = Request { file: [], megabytes: 1 }
+
 // The machine keeps `me`, and then each variable and count of turns in the order of their lines.
 fn locals_in(model: Model, number: Int) -> List<Int> {
   thread = model.now.threads[number]
@@ -112,10 +114,18 @@ pub fn compare_searches(teams: [Team], setting: Setting, max_states: Int) -> Fin
   match finding {
     :breaks(fewest_steps) => expect steps == fewest_steps
     :stuck(fewest_steps) => {
-      report = comparison.finding(Request { file: [], megabytes: 1 }, program, setting, verdict)
+      report = comparison.finding(request, program, setting, verdict)
       expect_stuck(report, program, model_of(teams, setting), fewest_steps)
     }
-    :safe(states, can_finish) => expect verdict == :safe(states, can_finish)
+    :safe(states, can_finish) => {
+      expect verdict == :safe(states, can_finish)
+      for report in [
+        comparison.finding(request, program, setting, verdict),
+        comparison.brief_finding(request, program, setting, verdict),
+      ] {
+        expect report.lower_ascii().contains("no schedule finishes") == not can_finish
+      }
+    }
     :too_large(safe_steps) => expect verdict is :undecided(_) or (steps else 0) > safe_steps
   }
 
