@@ -53,7 +53,7 @@ None.
   The word can't be a name, and there's no `continue`.
 - All the reads in one statement happen in the same step.
 - `compare` reports a failure or a deadlock even if getting stuck takes fewer steps. Of a safe
-  program, it says so if no schedule finishes, not even one that uses the options.
+  program, it and `assumptions` say so if no schedule finishes, not even one that uses the options.
 - `assumptions` says "It relies on …" even if the setting that it's compared with is undecided, and
   "Some schedules weren't tried" follows. `compare` says "may be" there.
 - Every stuck thread is listed, and no other, in the order declared. One that's blocked where the

@@ -95,6 +95,7 @@ pub fn brief_finding(
   setting: Setting,
   verdict: Verdict,
 ) -> Text {
-  line = "{setting.written()}: {verdict.grade().name}\n"
+  note = if verdict is :safe(_, false) { ", but no schedule finishes" } else { "" }
+  line = "{setting.written()}: {verdict.grade().name}{note}\n"
   if verdict.grade() == :broken { line + details(request, program, setting, verdict) } else { line }
 }
