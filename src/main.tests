@@ -1077,3 +1077,16 @@ test "assumptions says that no schedule finishes, which still counts as safe" wi
     "It relies on none of these assumptions.",
   ])
 }
+
+test "an undecided search suggests a run, which is quicker to a late failure" with scenarios {
+  source = [`var x`, `thread t[2] { repeat 1000000 { x = x + 1 } }`, `finally assert x == 2000000`]
+  expect_output("assumptions long.wake --memory 1", source, exit_code: 3, [
+    "hoare: undecided",
+    "mesa: undecided",
+    "mesa --any-waiter: undecided",
+    "mesa --spurious: undecided",
+    "mesa --any-waiter --spurious: undecided",
+    "",
+    "Some schedules weren't tried. Raise --memory to try more, or use `wakeup run` to follow one to its end.",
+  ])
+}
