@@ -1,3 +1,4 @@
+import ./assumptions
 import ./helpers { schedule_of }
 import ./parser
 
@@ -19,6 +20,15 @@ test "the conclusion says no more than was found under each rule" {
     "The program is broken under mesa, and may be under hoare.",
     "No failure was found, but some schedules weren't tried. Raise --memory to try more.",
   ]
+}
+
+test "either command suggests a run whenever it ends with no verdict" {
+  grades = assumptions.try_settings(_ => each(Grade.safe, :undecided))
+  suggestion = "use `wakeup run`"
+  expect grades.conclusions().any(line => line.contains(suggestion))
+    == grades.list().has(:undecided)
+  expect conclusion(grades.hoare, grades.mesa).contains(suggestion)
+    == [grades.hoare, grades.mesa].has(:undecided)
 }
 
 fn last_line_on(source: Str) -> Text {
