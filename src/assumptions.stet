@@ -54,7 +54,10 @@ pub fn Grades.conclusions(self) -> List<Str> {
     ),
     ("It relies on no waiter waking without a signal.", @options.any(it => it.spurious == :broken)),
     ("It breaks with both options together.", @options.any(it => it.both == :broken)),
-    ("Some schedules weren't tried. Raise --memory to try more.", @list().has(:undecided)),
+    (
+      "Some schedules weren't tried. Raise --memory to try more, or use `wakeup run` to follow one to its end.",
+      @list().has(:undecided),
+    ),
     ("It relies on none of these assumptions.", @are_all_safe()),
   ]
 

@@ -54,11 +54,11 @@ test "every conclusion that applies is given, in order" {
     "It relies on a signal handing the monitor over at once.",
     "It relies on a signal waking the longest waiter.",
     "It relies on no waiter waking without a signal.",
-    "Some schedules weren't tried. Raise --memory to try more.",
+    "Some schedules weren't tried. Raise --memory to try more, or use `wakeup run` to follow one to its end.",
   ]
   expect conclusions_on([:safe, :safe, :safe, :undecided, :broken]) == [
     "It breaks with both options together.",
-    "Some schedules weren't tried. Raise --memory to try more.",
+    "Some schedules weren't tried. Raise --memory to try more, or use `wakeup run` to follow one to its end.",
   ]
 }
 

@@ -21,7 +21,7 @@ pub table conclusion(hoare: Grade, mesa: Grade) -> Str {
   :broken    | :broken    => "The program is broken under both rules."
   :broken    | :undecided => "The program is broken under hoare, and may be under mesa."
   :undecided | :broken    => "The program is broken under mesa, and may be under hoare."
-  _          | _          => "No failure was found, but some schedules weren't tried. Raise --memory to try more."
+  _          | _          => "No failure was found, but some schedules weren't tried. Raise --memory to try more, or use `wakeup run` to follow one to its end."
 }
 
 // A file's name as one word for a shell, which is safe to print on one line.

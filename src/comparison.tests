@@ -12,13 +12,13 @@ test "the conclusion says no more than was found under each rule" {
   expect grades.flat_map(hoare => grades.map(mesa => "{conclusion(hoare, mesa)}")) == [
     "The program is safe under both rules.",
     "The program relies on a signal handing the monitor over at once.",
-    "No failure was found, but some schedules weren't tried. Raise --memory to try more.",
+    "No failure was found, but some schedules weren't tried. Raise --memory to try more, or use `wakeup run` to follow one to its end.",
     "The program relies on the signaler keeping the monitor.",
     "The program is broken under both rules.",
     "The program is broken under hoare, and may be under mesa.",
-    "No failure was found, but some schedules weren't tried. Raise --memory to try more.",
+    "No failure was found, but some schedules weren't tried. Raise --memory to try more, or use `wakeup run` to follow one to its end.",
     "The program is broken under mesa, and may be under hoare.",
-    "No failure was found, but some schedules weren't tried. Raise --memory to try more.",
+    "No failure was found, but some schedules weren't tried. Raise --memory to try more, or use `wakeup run` to follow one to its end.",
   ]
 }
 

@@ -185,7 +185,10 @@ test "compare says which rule a program relies on" with scenarios {
 test "compare admits that it ran out of room" with scenarios {
   with_program(`var a[100] thread t { repeat 3000 { a[0] = a[0] + 1 } }`, () => {
     expect conclusion_on("p --memory 1")
-      == (3, "No failure was found, but some schedules weren't tried. Raise --memory to try more.")
+      == (
+        3,
+        "No failure was found, but some schedules weren't tried. Raise --memory to try more, or use `wakeup run` to follow one to its end.",
+      )
   })
 }
 
@@ -773,7 +776,7 @@ test "assumptions exits as compare does" with scenarios {
         "mesa --spurious: undecided",
         "mesa --any-waiter --spurious: undecided",
         "",
-        "Some schedules weren't tried. Raise --memory to try more.",
+        "Some schedules weren't tried. Raise --memory to try more, or use `wakeup run` to follow one to its end.",
       ]),
     }
   })
