@@ -1,4 +1,5 @@
 // Checks the machine and the search against the model.
+import random
 import ./comparison { Request }
 import ./machine { State }
 import ./model { Finding, Model, model_of }
@@ -44,9 +45,10 @@ fn expect_same(state: State, model: Model) {
 // Compares every step of one seeded run.
 pub fn follow(teams: [Team], setting: Setting, seed: Int) {
   program = parser.parse(source_of(teams))
-  var model = model_of(teams, setting)
+  var model = model_of(teams, setting), rng = random.new(seed)
   outcome = runner.run(program, setting, Plan { seed, max_steps: 200 }, (step, state) => {
     expect model.movers().has(step.move.thread) and not model.is_deadlocked()
+    expect (step.move.thread, step.move.wakes) == model.draw(edit rng)
 
     // A waiter in the model has already passed its `wait`.
     mover = model.now.threads[step.move.thread]

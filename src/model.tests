@@ -1,6 +1,7 @@
 // A plain model of the language. It's written from the words of the spec, README.md and NOTES.md,
 // and calls none of the code that it checks.
 import graph { Graph }
+import random
 import ./model_programs { Name, Op, Team, Value }
 import ./setting { Setting }
 
@@ -86,13 +87,25 @@ pub fn Model.movers(self) -> List<Int> {
   })
 }
 
-// The waiters that a thread's next step may wake in place of the longest.
-fn Model.later_waiters(self, thread: Int) -> List<Int> {
+// The waiters that a thread's next step may choose among, from the longest.
+fn Model.wakeable(self, thread: Int) -> List<Int> {
   if not @setting.any_waiter or @place_of(thread) is not none { return [] }
   :signal(m, c) = @ops(thread)[@now.threads[thread].at] else return []
   index = @index(thread, c) catch _ { return [] }
-  waiters = @queue(:condition(m, index))
+  @queue(:condition(m, index))
+}
+
+fn Model.later_waiters(self, thread: Int) -> List<Int> {
+  waiters = @wakeable(thread)
   waiters.filter(waiter => waiter != waiters[0])
+}
+
+// A seed's next choice. Students keep seeds to replay their runs, so this can never change.
+pub fn Model.draw(self, edit rng: random.Rng) -> (Int, Int?) {
+  movers = @movers()
+  thread = movers[rng.below(movers.size)]
+  waiters = @wakeable(thread)
+  (thread, if waiters.size > 1 { rng.choice(waiters) } else { none })
 }
 
 // Each thread that may be chosen, and the waiter that it wakes if that isn't the longest.
