@@ -1,5 +1,5 @@
 // The state of a running program, and what one step of one thread does to it.
-part machine_soundness, machine_steps, proofs/soundness
+part machine_soundness, machine_status, machine_steps, proofs/soundness, proofs/status
 
 import bytes { Bytes }
 import ./expression { Expr, Fault, Memory, Reference, Slots, Variable }
@@ -351,6 +351,7 @@ pub fn State.step(edit self, program: Program, move: Move) -> Event {
   claim if succeeds { @is_after_step(old self, program, move) }
   claim if succeeds { @is_sound(program) }
   claim if succeeds { @has_no_stray_effect(old self, program, move.thread) }
+  claim if succeeds { @is_told_by(old self, program, move, result) }
 
   thread = move.thread
   statement = program.body_of(thread).code[@threads[thread].at]

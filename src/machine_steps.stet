@@ -115,7 +115,7 @@ spec fn State.semaphore_named(self, thread: Int, reference: Reference) -> Semaph
   @semaphores.get(try @slot_of(thread, reference))
 }
 
-spec fn State.occupant_of(self, monitor: Size) -> Int? { (try @monitors.get(monitor)).occupant }
+fn State.occupant_of(self, monitor: Size) -> Int? { (try @monitors.get(monitor)).occupant }
 
 // Where a thread comes to rest, once it has followed any jumps. None follows a jump back.
 spec fn landing(code: [Statement], at: Int) -> Int {

@@ -2,6 +2,7 @@
 import random
 import ./machine { Event, Failure, Move, State }
 import ./program { Program, Source }
+import ./roster { Roster, counts_those_that_can_move }
 import ./schedule { Schedule }
 import ./setting { Setting }
 
@@ -50,37 +51,38 @@ pub fn run<E>(
   claim if succeeds and result.ending is :failed(_) { result.state.can_fail(program) }
 
   var state = State(program, setting.rule), steps = 0, rng = plan.seed.map(seed => random.new(seed))
-  var schedule = copy plan.chosen
+  var schedule = copy plan.chosen, roster = Roster(program, setting, state)
   loop {
     // This is what `step` needs.
     invariant state.is_sound(program)
+    invariant roster.setting == setting and roster.is_up_to_date(program, state)
 
     chosen = schedule.next()
-    ready = match state.standing(program) {
-      :running(ready) => ready
-      :deadlocked => return Outcome { ending: :deadlocked, steps, state }
-      :finished => {
-        state.check_final_assertions(program) catch failure {
-          return Outcome { ending: :failed(failure), steps, state }
-        }
-
-        ending: Ending = if chosen is some(move) { :cannot_move(move.thread) } else { :finished }
-        return Outcome { ending, steps, state }
+    proof counts_those_that_can_move(roster, program, state)
+    if roster.ready_count == 0 {
+      if state.standing(program) is :deadlocked {
+        return Outcome { ending: :deadlocked, steps, state }
       }
+
+      state.check_final_assertions(program) catch failure {
+        return Outcome { ending: :failed(failure), steps, state }
+      }
+
+      ending: Ending = if chosen is some(move) { :cannot_move(move.thread) } else { :finished }
+      return Outcome { ending, steps, state }
     }
 
     if steps == plan.max_steps { return Outcome { ending: :out_of_steps, steps, state } }
-    movers = state.movers(setting, ready)
     move = chosen else {
       edit picker = rng else return Outcome { ending: :out_of_schedule, steps, state }
-      thread = movers[picker.below(movers.size)]
+      thread = roster.movers.slot_at(picker.below(roster.movers.total))
       waiters = state.wakeable(program, setting, thread)
 
       // Drawing a number when there's no choice would change what every seed does.
       Move { thread, wakes: if waiters.size > 1 { picker.choice(waiters) } else { none } }
     }
 
-    if not movers.has(move.thread) {
+    if not roster.may_choose(move.thread) {
       return Outcome { ending: :cannot_move(move.thread), steps, state }
     }
 
@@ -93,12 +95,20 @@ pub fn run<E>(
       machine.a_waiter_is_at_its_wait(state, program, move.thread)
     }
 
+    spec before = state
     steps += 1
     source = state.statement_of(program, move.thread).source
     event = state.step(program, move) catch failure {
       return Outcome { ending: :failed(failure), steps, state }
     }
 
+    prove every thread: Int {
+      state.has_status_from(before, program, move.thread, event, thread)
+    } by {
+      machine.event_tells_status(before, state, program, move, event, thread)
+    }
+
+    roster.update(program, state, move.thread, event)
     watch(Step { number: steps, move, source, event }, state)
   }
 }

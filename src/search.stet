@@ -30,8 +30,8 @@ const bytes_per_entry = 100
 
 pub const steps_per_seed = 5000
 
-// A round of seeds takes about as many steps as the search reached states. A large program's steps
-// are slow, and a fixed number of them could take hours.
+// A round of seeds takes about as many steps as the search reached states. A large program gets
+// fewer, as it's slow to start afresh for each seed.
 pub fn seed_count(states: Size) -> Int { states.ceil_div(steps_per_seed) }
 
 // The step that first led to a state, from the one at position `from`.
