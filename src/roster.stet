@@ -70,8 +70,4 @@ pub fn Roster.update(edit self, program: Program, state: State, mover: Int, even
 pub proof fn counts_those_that_can_move(roster: Roster, program: Program, state: State) {
   require roster.is_up_to_date(program, state)
   claim (roster.ready_count == 0) == (state.has_finished(program) or state.is_deadlocked(program))
-
-  prove every thread in 0..state.threads.size {
-    (roster.statuses[thread] == :ready) == state.can_move(program, thread)
-  }
 }

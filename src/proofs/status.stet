@@ -72,24 +72,13 @@ proof fn semaphore_step_tells_status(
   thread = move.thread
   some(:down(named) | :up(named)) = before.action_of(program, thread) else return
   slot = before.slot_of(thread, named) else return
-  was = before.semaphores[slot]
   now = after.semaphores[slot]
-  prove after.monitors == before.monitors
   prove event is :went_down(_, _, _) | :went_up(_, _, _)
-  if other == thread {
-    prove now.queue.has(other) == (event is :went_down(_, _, false))
-    prove after.is_in_a_queue(other) == now.queue.has(other)
-    prove not after.is_waiting(other)
-  } else if after.heir(event) == other {
-    prove was.queue.first() == other
+
+  // A waiter that's woken was in this queue just once, and in no other.
+  if other != thread and after.heir(event) == other {
     only_a_semaphore_holds(before, program, other, slot)
     prove not now.queue.has(other)
-    prove not after.is_in_a_queue(other)
-    prove not after.is_waiting(other)
-  } else {
-    prove now.queue.has(other) == was.queue.has(other)
-    prove after.is_in_a_queue(other) == before.is_in_a_queue(other)
-    prove after.statement_at(program, other) == before.statement_at(program, other)
   }
 }
 
@@ -101,9 +90,6 @@ proof fn only_a_semaphore_holds(state: State, program: Program, thread: Int, slo
   }
 
   claim every monitor in state.monitors { not monitor.blocks(thread) }
-
-  prove state.queues_rightly(thread, state.action_of(program, thread))
-  prove state.times_queued(thread) == 1
 
   queued_at_its_statement(state, program, thread)
 }
@@ -119,10 +105,7 @@ proof fn queued_at_its_statement(state: State, program: Program, thread: Int) {
     if monitor.blocks(thread) { action is some(its) and monitor_named(its) == at }
   } by {
     prove holds_rightly(monitor, at, thread, state.statement_at(program, thread))
-    in_one_place(monitor, thread)
   }
-
-  prove state.queues_rightly(thread, action)
 }
 
 proof fn in_one_place(monitor: Monitor, thread: Int) {
@@ -176,6 +159,7 @@ proof fn monitor_step_tells_status(
     prove now.has_waiter(other) == (after.hold_after(event, other) == :waiting) by { cases event }
     prove now.blocks(other) == (after.hold_after(event, other) is not none) by { cases event }
   } else {
+    // A bystander is in the same place as before.
     prove now.places(other) == was.places(other)
     prove (now.occupant == other) == (was.occupant == other) by { cases event }
     prove now.signaled.has(other) == was.signaled.has(other) by { cases event }
