@@ -4,16 +4,31 @@ import server/scenarios { CommandResult, run_command, start_command, write_file 
 
 const examples = embed "../examples/"
 
-// Runs a test's commands in a folder that has the examples, and `source` in the file p.
-fn with_program(source: Str, scene: fn()) {
+// Runs a test's commands in a folder that has the examples.
+fn with_examples(scene: fn()) {
   scenarios.run(main, autostart: false, () => {
     for (name, contents) in examples { write_file(name, contents) }
+    scene()
+  })
+}
+
+// The folder also has `source`, in the file p.
+fn with_program(source: Str, scene: fn()) {
+  with_examples(() => {
     write_file("p", source)
     scene()
   })
 }
 
 fn lines(all: [Str]) -> Text { all.join("\n") + "\n" }
+
+// The command's second word names the file that has `source`.
+fn expect_output(command: Str, source: [Str], exit_code: Int, output: [Str]) {
+  with_examples(() => {
+    write_file(command.words().list()[1], lines(source))
+    expect run_command(command) == CommandResult { exit_code, stdout: lines(output) }
+  })
+}
 
 test "a run prints the queues at each step, and then the deadlock" with scenarios {
   with_program(`semaphore s = 1 thread t { down s; down s }`, () => {
@@ -40,7 +55,7 @@ test "a run prints the queues at each step, and then the deadlock" with scenario
 }
 
 test "a seed gives the same run every time" with scenarios {
-  with_program("", () => {
+  with_examples(() => {
     first = run_command("run buffer_if.wake --signal hoare --seed 7")
     expect first.exit_code == 0
     expect run_command("run buffer_if.wake --signal hoare --seed 7") == first
@@ -75,7 +90,7 @@ fn expect_replays(file: Str, options: Str = "") {
 }
 
 test "the command that compare prints shows the same failure" with scenarios {
-  with_program("", () => {
+  with_examples(() => {
     file = each("buffer_if.wake", "signal_first.wake", "philosophers.wake", "lost_signal.wake")
     findings = run_command("compare {file}").stdout.split_text("\n\n").list()
     expect findings.any(finding => finding.contains("To watch it"))
@@ -90,7 +105,7 @@ test "the command that compare prints shows the same failure" with scenarios {
 test "a failure can be watched whatever its file is called" (letters: List<Char>) with scenarios {
   file =
     letters.first_items(20).filter(c => c != '/' and Int(c) != 0).map(c => "{c}").join("") + "w"
-  with_program("", () => {
+  with_examples(() => {
     write_file(file, `thread t { assert false }`)
     expect_replays(file)
   })
@@ -124,7 +139,7 @@ test "--watch prints the run that fails, or else the finding under that rule" wi
 }
 
 test "a chosen schedule lets a second consumer steal an item, but only under mesa" with scenarios {
-  with_program("", () => {
+  with_examples(() => {
     theft = "--schedule consumer.0:3,producer:7,consumer.1:6,consumer.0:2"
     expect run_command("run buffer_if.wake -q {theft}") == CommandResult {
       exit_code: 1,
@@ -209,14 +224,6 @@ test "compare doesn't pass a program that it could only settle under one rule" w
     result = run_command("compare p --memory 1")
     expect result.exit_code == 3
     expect result.stdout.count("No schedule fails") == 1 and result.stdout.count("Undecided") == 1
-  })
-}
-
-// The command's second word names the file that has `source`.
-fn expect_output(command: Str, source: [Str], exit_code: Int, output: [Str]) {
-  with_program("", () => {
-    write_file(command.words().list()[1], lines(source))
-    expect run_command(command) == CommandResult { exit_code, stdout: lines(output) }
   })
 }
 
@@ -457,7 +464,7 @@ test "bad input is refused before anything runs" with scenarios {
 }
 
 test "a reader that goes away ends the tool with 141" with scenarios {
-  with_program("", () => {
+  with_examples(() => {
     process = start_command("run buffer_if.wake")
     process.close_output()
     expect process.wait_for_exit(1m) == 141
@@ -953,7 +960,7 @@ test "a loop with a break can test again after a `wait`" with scenarios {
 }
 
 test "a break has to be in a loop, and can't be a name" with scenarios {
-  with_program("", () => {
+  with_examples(() => {
     stray = [`var x`, `thread a {`, `  repeat 2 { x = 1 }`, `  if x == 1 { break }`, `}`]
     write_file("stray.wake", lines(stray))
     write_file("name.wake", lines([`var break = 1`, `thread a { }`]))
