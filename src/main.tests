@@ -1,6 +1,7 @@
 // These tests run the real main on a simulated machine.
 import shlex
 import server/scenarios { CommandResult, run_command, start_command, write_file }
+import ./commands/programs { flags, lost_signal, ping_pong, pulse, three_waiters, ticket_lock }
 
 const examples = embed "../examples/"
 
@@ -111,15 +112,9 @@ test "a failure can be watched whatever its file is called" (letters: List<Char>
   })
 }
 
-// Long names make a long schedule out of a few steps.
 test "a failure can be watched however long its schedule is" with scenarios {
-  padding = "_".repeat(each(0, 600, 1200, 1400, 1700))
-  source = [
-    `semaphore ping = 1 semaphore pong = 0 finally assert false`,
-    "thread a{padding} \{ repeat 40 \{ down ping; up pong } }",
-    "thread b{padding} \{ repeat 40 \{ down pong; up ping } }",
-  ]
-  with_program(lines(source), () => expect_replays("p"))
+  source = ping_pong(padding: each(0, 600, 1200, 1400, 1700), declarations: `finally assert false`)
+  with_program(source, () => expect_replays("p"))
 }
 
 test "--watch prints the run that fails, or else the finding under that rule" with scenarios {
@@ -228,21 +223,7 @@ test "compare doesn't pass a program that it could only settle under one rule" w
 }
 
 test "a program that only finishes under hoare relies on the hand-over" with scenarios {
-  source = [
-    `var done = 0`,
-    `monitor m { var go; var asleep; condition c }`,
-    `thread worker {`,
-    `  enter m { asleep = 1; while not go { wait c } }`,
-    `  done = 1`,
-    `}`,
-    `thread boss {`,
-    `  var sent = 0`,
-    `  while not sent { enter m { if asleep { go = 1; signal c; go = 0; sent = 1 } } }`,
-    `  while not done { }`,
-    `}`,
-  ]
-
-  expect_output("compare pulse.wake", source, exit_code: 1, [
+  expect_output("compare pulse.wake", pulse, exit_code: 1, [
     "Under hoare, a signal hands the monitor over at once.",
     "  No schedule fails or deadlocks, in all 38 states.",
     "",
@@ -257,16 +238,7 @@ test "a program that only finishes under hoare relies on the hand-over" with sce
 }
 
 test "two threads that spin on each other's flags are stuck" with scenarios {
-  source = [
-    `var wants[2]`,
-    `thread t[2] {`,
-    `  wants[me] = true`,
-    `  while wants[1 - me] { }`,
-    `  wants[me] = false`,
-    `}`,
-  ]
-
-  expect_output("compare flags.wake", source, exit_code: 1, [
+  expect_output("compare flags.wake", flags(), exit_code: 1, [
     "Under hoare, a signal hands the monitor over at once.",
     "  Stuck for good after 2 steps.",
     "    t.0, line 4: while wants[1 - me]  -> spins",
@@ -388,15 +360,8 @@ test "threads that only an unfair schedule starves aren't stuck" with scenarios 
   ])
 }
 
-// Long names make a long schedule out of a few steps.
 test "stuck threads can be watched however long their schedule is" with scenarios {
-  padding = "_".repeat(1700)
-  source = [
-    `semaphore ping = 1 semaphore pong = 0`,
-    "thread a{padding} \{ repeat 40 \{ down ping; up pong } }",
-    "thread b{padding} \{ repeat 40 \{ down pong; up ping } while me == 0 \{} }",
-  ]
-  with_program(lines(source), () => {
+  with_program(ping_pong(padding: 1700, b_last: `while me == 0 {}`), () => {
     expect run_command("compare p").stdout.contains("wakeup compare p --memory 256 --watch mesa")
     expect_replays("p")
   })
@@ -431,16 +396,7 @@ test "a failure is reported even if getting stuck takes fewer steps" with scenar
 }
 
 test "a run that leaves threads stuck just stops where its schedule ends" with scenarios {
-  source = [
-    `var wants[2]`,
-    `thread t[2] {`,
-    `  wants[me] = true`,
-    `  while wants[1 - me] { }`,
-    `  wants[me] = false`,
-    `}`,
-  ]
-
-  expect_output("run flags.wake --schedule t.0,t.1 -q", source, exit_code: 3, [
+  expect_output("run flags.wake --schedule t.0,t.1 -q", flags(), exit_code: 3, [
     "Stopped after 2 steps, where the schedule ends.",
     "  wants = [1, 1]",
   ])
@@ -470,12 +426,6 @@ test "a reader that goes away ends the tool with 141" with scenarios {
     expect process.wait_for_exit(1m) == 141
   })
 }
-
-const lost_signal: List<Str> = [
-  `monitor room { condition news }`,
-  `thread waiter { enter room { wait news } }`,
-  `thread messenger { enter room { signal news } }`,
-]
 
 test "a run ends in deadlock even though a waiter could still wake" with scenarios {
   command = "run lost.wake --spurious --schedule messenger:3,waiter:4 -q"
@@ -507,26 +457,21 @@ test "a waiter can be chosen with --spurious, and only then" with scenarios {
 
 test "a failure that needs a spurious wake-up can be watched however long its schedule is"
     with scenarios {
-  padding = "_".repeat(each(0, 1700))
-  source = [
-    `semaphore ping = 1 semaphore pong = 0 monitor m { var go; condition c }`,
-    "thread a{padding} \{ repeat 40 \{ down ping; up pong }",
-    `  down ping; enter m { if not go { wait c }; assert go } }`,
-    "thread b{padding} \{ repeat 40 \{ down pong; up ping } enter m \{ go = 1; signal c } }",
-  ]
-  with_program(lines(source), () => {
+  padding = each(0, 1700)
+  source = ping_pong(
+    padding,
+    declarations: `monitor m { var go; condition c }`,
+    a_last: `down ping; enter m { if not go { wait c }; assert go }`,
+    b_last: `enter m { go = 1; signal c }`,
+  )
+
+  with_program(source, () => {
     expect run_command("compare p").exit_code == 0
     watch = "wakeup compare p --memory 256 --watch mesa --spurious\n"
-    expect run_command("compare p --spurious").stdout.contains(watch) == not padding.is_empty()
+    expect run_command("compare p --spurious").stdout.contains(watch) == (padding > 0)
     expect_replays("p", "--spurious")
   })
 }
-
-const three_waiters: List<Str> = [
-  `monitor m { condition c }`,
-  `thread t[3] { enter m { wait c } }`,
-  `thread boss { enter m { signal c; broadcast c } }`,
-]
 
 test "a signal wakes the waiter that's named, and the others keep their order" with scenarios {
   command = "run three.wake --signal hoare --any-waiter --spurious --schedule t.0:2,t.1:2,t.2:2,boss,boss@t.1,t.0"
@@ -637,20 +582,7 @@ test "`if` around `wait` relies on no waiter waking without a signal" with scena
 }
 
 test "waiting for a turn relies on a signal waking the longest waiter" with scenarios {
-  source = [
-    `monitor m { var next; var serving; condition turn }`,
-    `thread t[3] {`,
-    `  var mine`,
-    `  enter m {`,
-    `    mine = next`,
-    `    next = next + 1`,
-    `    while mine != serving { wait turn }`,
-    `  }`,
-    `  enter m { serving = serving + 1; signal turn }`,
-    `}`,
-  ]
-
-  expect_output("assumptions turns.wake", source, exit_code: 1, [
+  expect_output("assumptions turns.wake", ticket_lock("signal"), exit_code: 1, [
     "hoare: safe",
     "mesa: safe",
     "mesa --any-waiter: broken",
@@ -670,20 +602,7 @@ test "waiting for a turn relies on a signal waking the longest waiter" with scen
 }
 
 test "a broadcast and a `while` rely on nothing" with scenarios {
-  source = [
-    `monitor m { var next; var serving; condition turn }`,
-    `thread t[3] {`,
-    `  var mine`,
-    `  enter m {`,
-    `    mine = next`,
-    `    next = next + 1`,
-    `    while mine != serving { wait turn }`,
-    `  }`,
-    `  enter m { serving = serving + 1; broadcast turn }`,
-    `}`,
-  ]
-
-  expect_output("assumptions all.wake", source, exit_code: 0, [
+  expect_output("assumptions all.wake", ticket_lock("broadcast"), exit_code: 0, [
     "hoare: safe",
     "mesa: safe",
     "mesa --any-waiter: safe",
@@ -698,21 +617,7 @@ test "a broadcast and a `while` rely on nothing" with scenarios {
 }
 
 test "the options are tried under hoare if mesa is broken" with scenarios {
-  source = [
-    `var done = 0`,
-    `monitor m { var go; var asleep; condition c }`,
-    `thread worker {`,
-    `  enter m { asleep = 1; while not go { wait c } }`,
-    `  done = 1`,
-    `}`,
-    `thread boss {`,
-    `  var sent = 0`,
-    `  while not sent { enter m { if asleep { go = 1; signal c; go = 0; sent = 1 } } }`,
-    `  while not done { }`,
-    `}`,
-  ]
-
-  expect_output("assumptions pulse.wake", source, exit_code: 1, [
+  expect_output("assumptions pulse.wake", pulse, exit_code: 1, [
     "hoare: safe",
     "mesa: broken",
     "  Stuck for good after 17 steps.",
@@ -978,16 +883,8 @@ test "a break has to be in a loop, and can't be a name" with scenarios {
 }
 
 test "two threads that spin until a break are stuck" with scenarios {
-  source = [
-    `var wants[2]`,
-    `thread t[2] {`,
-    `  wants[me] = true`,
-    `  loop { if not wants[1 - me] { break } }`,
-    `  wants[me] = false`,
-    `}`,
-  ]
-
-  expect_output("compare flags.wake", source, exit_code: 1, [
+  spin = `loop { if not wants[1 - me] { break } }`
+  expect_output("compare flags.wake", flags(spin), exit_code: 1, [
     "Under hoare, a signal hands the monitor over at once.",
     "  Stuck for good after 2 steps.",
     "    t.0, line 4: loop  -> spins",
