@@ -1,12 +1,11 @@
 // These tests run the real main on a simulated machine.
-import shlex
 import server/scenarios { CommandResult, run_command, start_command, write_file }
-import ./commands/programs { flags, lost_signal, ping_pong, pulse, three_waiters, ticket_lock }
+import ./commands/programs { flags, lost_signal, pulse, three_waiters, ticket_lock }
 
 const examples = embed "../examples/"
 
 // Runs a test's commands in a folder that has the examples.
-fn with_examples(scene: fn()) {
+pub fn with_examples(scene: fn()) {
   scenarios.run(main, autostart: false, () => {
     for (name, contents) in examples { write_file(name, contents) }
     scene()
@@ -14,17 +13,17 @@ fn with_examples(scene: fn()) {
 }
 
 // The folder also has `source`, in the file p.
-fn with_program(source: Str, scene: fn()) {
+pub fn with_program(source: Str, scene: fn()) {
   with_examples(() => {
     write_file("p", source)
     scene()
   })
 }
 
-fn lines(all: [Str]) -> Text { all.join("\n") + "\n" }
+pub fn lines(all: [Str]) -> Text { all.join("\n") + "\n" }
 
 // The command's second word names the file that has `source`.
-fn expect_output(command: Str, source: [Str], exit_code: Int, output: [Str]) {
+pub fn expect_output(command: Str, source: [Str], exit_code: Int, output: [Str]) {
   with_examples(() => {
     write_file(command.words().list()[1], lines(source))
     expect run_command(command) == CommandResult { exit_code, stdout: lines(output) }
@@ -68,68 +67,6 @@ test "a seed picks the same threads as it always has" with scenarios {
   with_program(`var x thread t[3] { repeat 3 { var y = x; x = y * 10 + me + 1 } }`, () => {
     expect run_command("run p -q --seed 7").stdout == "Finished after 30 steps.\n  x = 312112\n"
     expect run_command("run p -q").stdout == "Finished after 30 steps.\n  x = 2323\n"
-  })
-}
-
-const max_argument_bytes = 128 * 1024  // Linux's limit, which `sh -c` puts on a whole command.
-
-// Each command that compare prints has to fit on a command line, and show the failure above it.
-fn expect_replays(file: Str, options: Str = "") {
-  findings =
-    run_command("compare {options} -- {shlex.quote(file)}").stdout.split_text("\n\n").list()
-  expect findings.any(finding => finding.contains("To watch it"))
-  for finding in findings {
-    (failure, some(arguments)) = finding.cut_text("  To watch it: wakeup ") else continue
-    expect arguments.size < max_argument_bytes
-    expect not arguments.chars.any(c => c.is_unsafe_to_print())
-    lines_of_failure = failure.lines()[1..].map(line => "{line[2..]}\n").join("")
-    replay = run_command(arguments)
-    expect replay.exit_code == 1 and replay.stderr == ""
-    expect replay.stdout.starts_with(failure.lines()[0]) and replay.stdout.contains("\nstart\n")
-    expect replay.stdout.ends_with("\n\n{lines_of_failure}")
-  }
-}
-
-test "the command that compare prints shows the same failure" with scenarios {
-  with_examples(() => {
-    file = each("buffer_if.wake", "signal_first.wake", "philosophers.wake", "lost_signal.wake")
-    findings = run_command("compare {file}").stdout.split_text("\n\n").list()
-    expect findings.any(finding => finding.contains("To watch it"))
-    for finding in findings {
-      (failure, some(arguments)) = finding.cut_text("  To watch it: wakeup ") else continue
-      stdout = failure.lines()[1..].map(line => "{line[2..]}\n").join("")
-      expect run_command("{arguments} -q") == CommandResult { exit_code: 1, stdout }
-    }
-  })
-}
-
-test "a failure can be watched whatever its file is called" (letters: List<Char>) with scenarios {
-  file =
-    letters.first_items(20).filter(c => c != '/' and Int(c) != 0).map(c => "{c}").join("") + "w"
-  with_examples(() => {
-    write_file(file, `thread t { assert false }`)
-    expect_replays(file)
-  })
-}
-
-test "a failure can be watched however long its schedule is" with scenarios {
-  source = ping_pong(padding: each(0, 600, 1200, 1400, 1700), declarations: `finally assert false`)
-  with_program(source, () => expect_replays("p"))
-}
-
-test "--watch prints the run that fails, or else the finding under that rule" with scenarios {
-  with_program(`var a[100] thread t { loop { a[0] = a[0] + 1 } }`, () => {
-    schedule = "producer,consumer.0:3,producer:6,consumer.1:6,consumer.0:2"
-    expect run_command("compare buffer_if.wake --watch mesa")
-      == run_command("run buffer_if.wake --schedule {schedule}")
-    expect run_command("compare buffer_if.wake --watch hoare") == CommandResult {
-      stdout: lines([
-        "Under hoare, a signal hands the monitor over at once.",
-        "  No schedule fails or deadlocks, in all 335 states.",
-      ]),
-    }
-
-    expect run_command("compare p --memory 1 --watch mesa").exit_code == 3
   })
 }
 
@@ -303,32 +240,6 @@ test "a thread can be stuck inside an endless loop" with scenarios {
   ])
 }
 
-test "--watch prints the steps that leave threads stuck" with scenarios {
-  source = [
-    `monitor m { var go }`,
-    `thread waiter { enter m { while not go { } } }`,
-    `thread setter { enter m { go = true } }`,
-  ]
-
-  expect_output("compare hog.wake --watch hoare", source, exit_code: 1, [
-    "Under hoare, a signal hands the monitor over at once.",
-    "",
-    "start",
-    "        ready [waiter setter]",
-    "        m: free, entry [], urgent []",
-    "   1  waiter, line 2: enter m  -> gets in",
-    "        ready [waiter setter]",
-    "        m: waiter inside, entry [], urgent []",
-    "   2  setter, line 3: enter m  -> joins the entry queue",
-    "        ready [waiter]",
-    "        m: waiter inside, entry [setter], urgent []",
-    "",
-    "Stuck for good after 2 steps.",
-    "  waiter, line 2: while not go  -> spins",
-    "  setter, line 3: enter m  -> waits for waiter to leave m",
-  ])
-}
-
 test "threads that only an unfair schedule starves aren't stuck" with scenarios {
   source = [
     `var wants[2]`,
@@ -358,13 +269,6 @@ test "threads that only an unfair schedule starves aren't stuck" with scenarios 
     "",
     "The program is safe under both rules.",
   ])
-}
-
-test "stuck threads can be watched however long their schedule is" with scenarios {
-  with_program(ping_pong(padding: 1700, b_last: `while me == 0 {}`), () => {
-    expect run_command("compare p").stdout.contains("wakeup compare p --memory 256 --watch mesa")
-    expect_replays("p")
-  })
 }
 
 test "a failure is reported even if getting stuck takes fewer steps" with scenarios {
@@ -452,24 +356,6 @@ test "a waiter can be chosen with --spurious, and only then" with scenarios {
       "        ready [waiter messenger]",
       "        room: waiter inside, entry [], signaled [], news []",
     ]
-  })
-}
-
-test "a failure that needs a spurious wake-up can be watched however long its schedule is"
-    with scenarios {
-  padding = each(0, 1700)
-  source = ping_pong(
-    padding,
-    declarations: `monitor m { var go; condition c }`,
-    a_last: `down ping; enter m { if not go { wait c }; assert go }`,
-    b_last: `enter m { go = 1; signal c }`,
-  )
-
-  with_program(source, () => {
-    expect run_command("compare p").exit_code == 0
-    watch = "wakeup compare p --memory 256 --watch mesa --spurious\n"
-    expect run_command("compare p --spurious").stdout.contains(watch) == (padding > 0)
-    expect_replays("p", "--spurious")
   })
 }
 
