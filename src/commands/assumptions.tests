@@ -65,8 +65,12 @@ test "waiting for a turn relies on a signal waking the longest waiter" with scen
 
 test "a program may break only with both options together" with scenarios {
   source = [
-    `var asleep; var woke[3]; var lucky; monitor m { condition c }`,
-    `thread t[3] { while asleep != me { }; enter m { asleep = me + 1; wait c; woke[me] = true } }`,
+    `var asleep; var woke[3]; var lucky`,
+    `monitor m { condition c }`,
+    `thread t[3] {`,
+    `  while asleep != me { }`,
+    `  enter m { asleep = me + 1; wait c; woke[me] = true }`,
+    `}`,
     `thread boss {`,
     `  while asleep < 3 { }`,
     `  enter m { lucky = woke[2]; signal c }`,
@@ -75,21 +79,19 @@ test "a program may break only with both options together" with scenarios {
     `}`,
   ]
 
-  with_program(lines(source), () => {
-    expect assumptions_on("p")
-      == (
-        1,
-        [
-          "hoare: safe",
-          "mesa: safe",
-          "mesa --any-waiter: safe",
-          "mesa --spurious: safe",
-          "mesa --any-waiter --spurious: broken",
-          "",
-          "It breaks with both options together.",
-        ],
-      )
-  })
+  expect_output("assumptions together.wake", source, exit_code: 1, [
+    "hoare: safe",
+    "mesa: safe",
+    "mesa --any-waiter: safe",
+    "mesa --spurious: safe",
+    "mesa --any-waiter --spurious: broken",
+    "  Stuck for good after 24 steps.",
+    "    t.0, line 5: wait c  -> waits for a signal on c",
+    "    boss, line 10: while lucky and not woke[0]  -> spins",
+    "  To watch it: wakeup run together.wake --signal mesa --any-waiter --spurious --schedule t.0:4,t.1:4,t.2:7,boss:4,boss@t.1,boss,t.1:3",
+    "",
+    "It breaks with both options together.",
+  ])
 }
 
 test "the options are tried under hoare if mesa is broken" with scenarios {

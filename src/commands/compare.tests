@@ -23,6 +23,75 @@ test "compare says which rule a program relies on" with scenarios {
   })
 }
 
+test "a signal that comes before its change relies on the signaler keeping the monitor"
+    with scenarios {
+  source = [
+    `monitor m { var go; condition c }`,
+    `thread waiter { enter m { if not go { wait c }; assert go } }`,
+    `thread boss { enter m { signal c; go = true } }`,
+  ]
+
+  expect_output("compare first.wake", source, exit_code: 1, [
+    "Under hoare, a signal hands the monitor over at once.",
+    "  Assertion failed at step 6.",
+    "    waiter, line 2: assert go",
+    "    where go = 0",
+    "  To watch it: wakeup run first.wake --signal hoare --schedule waiter:3,boss:2,waiter",
+    "",
+    "Under mesa, a signal only makes a waiter ready.",
+    "  No schedule fails or deadlocks, in all 23 states.",
+    "",
+    "The program relies on the signaler keeping the monitor.",
+  ])
+}
+
+test "an update reads in one step and writes in the next, so it can be lost" with scenarios {
+  source = [`var x`, `thread t[2] { x = x + 1 }`, `finally assert x == 2`]
+
+  expect_output("compare lost.wake", source, exit_code: 1, [
+    "Under hoare, a signal hands the monitor over at once.",
+    "  Assertion failed after 4 steps.",
+    "    line 3: finally assert x == 2",
+    "    where x = 1",
+    "  To watch it: wakeup run lost.wake --signal hoare --schedule t.0,t.1:2,t.0",
+    "",
+    "Under mesa, a signal only makes a waiter ready.",
+    "  Assertion failed after 4 steps.",
+    "    line 3: finally assert x == 2",
+    "    where x = 1",
+    "  To watch it: wakeup run lost.wake --signal mesa --schedule t.0,t.1:2,t.0",
+    "",
+    "The program is broken under both rules.",
+  ])
+}
+
+test "a race between the reads in one statement isn't found" with scenarios {
+  source = [
+    `var a = 1`,
+    `var b`,
+    `thread writer { b = 1; a = 0 }`,
+    `thread reader { assert b or a }`,
+  ]
+
+  expect_output("compare reads.wake", source, exit_code: 0, [
+    "Under hoare, a signal hands the monitor over at once.",
+    "  No schedule fails or deadlocks, in all 6 states.",
+    "",
+    "Under mesa, a signal only makes a waiter ready.",
+    "  No schedule fails or deadlocks, in all 6 states.",
+    "",
+    "The program is safe under both rules.",
+  ])
+}
+
+test "reading into a local first shows the race between two reads" with scenarios {
+  source =
+    `var a = 1 var b thread writer { b = 1; a = 0 } thread reader { var l = b; assert l or a }`
+  with_program(source, () => {
+    expect conclusion_on("p") == (1, "The program is broken under both rules.")
+  })
+}
+
 test "a lost signal is a deadlock even with both options" with scenarios {
   expect_output("compare lost.wake --spurious --any-waiter", lost_signal, exit_code: 1, [
     "Under hoare, a signal hands the monitor over at once. It may wake any waiter. A waiter may wake without one.",

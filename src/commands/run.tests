@@ -27,6 +27,16 @@ test "a run prints the queues at each step, and then the deadlock" with scenario
   })
 }
 
+test "a bad index ends a run with an error" with scenarios {
+  source = [`var slot[2]`, `thread t[3] { slot[me] = 7 }`]
+
+  expect_output("run index.wake --schedule t.1,t.2,t.0 -q", source, exit_code: 1, [
+    "Error at step 2.",
+    "  t.2, line 2: slot[me] = 7",
+    "  there's no slot[2], as its size is 2",
+  ])
+}
+
 test "a seed gives the same run every time" with scenarios {
   with_examples(() => {
     first = run_command("run buffer_if.wake --signal hoare --seed 7")
@@ -87,6 +97,15 @@ test "--steps stops a program that never ends" with scenarios {
     expect run_command("run p -q --steps 5")
       == CommandResult { exit_code: 3, stdout: "Stopped after 5 steps, as --steps asks.\n" }
   })
+}
+
+test "a run that --steps stops prints its variables" with scenarios {
+  source = [`var x`, `thread t { loop { x = x + 1 } }`]
+
+  expect_output("run count.wake --steps 8 -q", source, exit_code: 3, [
+    "Stopped after 8 steps, as --steps asks.",
+    "  x = 2",
+  ])
 }
 
 test "a run ends in deadlock even though a waiter could still wake" with scenarios {
@@ -253,5 +272,63 @@ test "a break ends only the innermost loop, and a `repeat` then starts afresh" w
     "Finished after 31 steps.",
     "  inner = 4",
     "  outer = 2",
+  ])
+}
+
+test "after a break, a thread leaves each monitor in a step of its own" with scenarios {
+  source = [
+    `monitor outer { }`,
+    `monitor inner { }`,
+    `thread a {`,
+    `  loop {`,
+    `    enter outer {`,
+    `      enter inner { break }`,
+    `    }`,
+    `  }`,
+    `}`,
+    `thread b { enter outer { } }`,
+  ]
+
+  expect_output("run out.wake --schedule a:3,b,a:3,b", source, exit_code: 0, [
+    "Under mesa, a signal only makes a waiter ready.",
+    "",
+    "start",
+    "        ready [a b]",
+    "        outer: free, entry [], signaled []",
+    "        inner: free, entry [], signaled []",
+    "   1  a, line 4: loop  -> true",
+    "        ready [a b]",
+    "        outer: free, entry [], signaled []",
+    "        inner: free, entry [], signaled []",
+    "   2  a, line 5: enter outer  -> gets in",
+    "        ready [a b]",
+    "        outer: a inside, entry [], signaled []",
+    "        inner: free, entry [], signaled []",
+    "   3  a, line 6: enter inner  -> gets in",
+    "        ready [a b]",
+    "        outer: a inside, entry [], signaled []",
+    "        inner: a inside, entry [], signaled []",
+    "   4  b, line 10: enter outer  -> joins the entry queue",
+    "        ready [a]",
+    "        outer: a inside, entry [b], signaled []",
+    "        inner: a inside, entry [], signaled []",
+    "   5  a, line 6: break  -> leaves the loop",
+    "        ready [a]",
+    "        outer: a inside, entry [b], signaled []",
+    "        inner: a inside, entry [], signaled []",
+    "   6  a, line 6: leave inner  -> inner is free",
+    "        ready [a]",
+    "        outer: a inside, entry [b], signaled []",
+    "        inner: free, entry [], signaled []",
+    "   7  a, line 7: leave outer  -> outer passes to b",
+    "        ready [b]",
+    "        outer: b inside, entry [], signaled []",
+    "        inner: free, entry [], signaled []",
+    "   8  b, line 10: leave outer  -> outer is free",
+    "        ready []",
+    "        outer: free, entry [], signaled []",
+    "        inner: free, entry [], signaled []",
+    "",
+    "Finished after 8 steps.",
   ])
 }

@@ -125,3 +125,35 @@ test "--watch prints the steps that leave threads stuck" with scenarios {
     "  setter, line 3: enter m  -> waits for waiter to leave m",
   ])
 }
+
+test "--watch prints a wake-up that had no signal" with scenarios {
+  source = [
+    `monitor m { var go; condition c }`,
+    `thread waiter { enter m { if not go { wait c }; assert go } }`,
+    `thread boss { enter m { go = true; signal c } }`,
+  ]
+
+  expect_output("compare early.wake --watch mesa --spurious", source, exit_code: 1, [
+    "Under mesa, a signal only makes a waiter ready. A waiter may wake without one.",
+    "",
+    "start",
+    "        ready [waiter boss]",
+    "        m: free, entry [], signaled [], c []",
+    "   1  waiter, line 2: enter m  -> gets in",
+    "        ready [waiter boss]",
+    "        m: waiter inside, entry [], signaled [], c []",
+    "   2  waiter, line 2: if not go  -> true",
+    "        ready [waiter boss]",
+    "        m: waiter inside, entry [], signaled [], c []",
+    "   3  waiter, line 2: wait c  -> sleeps, and m is free",
+    "        ready [boss]",
+    "        m: free, entry [], signaled [], c [waiter]",
+    "   4  waiter, line 2: wait c  -> wakes with no signal, and gets back in",
+    "        ready [waiter boss]",
+    "        m: waiter inside, entry [], signaled [], c []",
+    "",
+    "Assertion failed at step 5.",
+    "  waiter, line 2: assert go",
+    "  where go = 0",
+  ])
+}
