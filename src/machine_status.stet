@@ -39,9 +39,13 @@ fn State.hold_after(self, event: Event, thread: Int) -> Status? {
   }
 }
 
-// The status of a thread that the event involves.
+// The status that the event gives a thread that it involves.
+pub spec fn State.status_given(self, program: Program, event: Event, thread: Int) -> Status {
+  @hold_after(event, thread) else @status_if_free(program, thread)
+}
+
 pub fn State.status_after(self, program: Program, event: Event, thread: Int) -> Status {
-  claim result == (@hold_after(event, thread) else @status_if_free(program, thread))
+  claim result == @status_given(program, event, thread)
 
   @hold_after(event, thread) else if @is_finished(program, thread) { :finished } else { :ready }
 }
@@ -57,7 +61,7 @@ pub spec fn State.has_status_from(
 ) -> Bool {
   @status(program, thread)
     == if @involves(mover, event, thread) {
-      @hold_after(event, thread) else @status_if_free(program, thread)
+      @status_given(program, event, thread)
     } else {
       before.status(program, thread)
     }

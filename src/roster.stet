@@ -54,7 +54,7 @@ pub fn Roster.update(edit self, program: Program, state: State, mover: Int, even
   claim every thread, status in @statuses {
     status
       == if state.involves(mover, event, thread) {
-        state.status_after(program, event, thread)
+        state.status_given(program, event, thread)
       } else {
         (old @statuses)[thread]
       }

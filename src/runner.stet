@@ -53,66 +53,83 @@ pub fn run<E>(
   var state = State(program, setting.rule), steps = 0, rng = plan.seed.map(seed => random.new(seed))
   var schedule = copy plan.chosen, roster = Roster(program, setting, state)
   loop {
-    // This is what `step` needs.
+    // This is what `take_step` needs.
     invariant state.is_sound(program)
     invariant roster.setting == setting and roster.is_up_to_date(program, state)
 
     chosen = schedule.next()
     proof counts_those_that_can_move(roster, program, state)
     if roster.ready_count == 0 {
-      if state.standing(program) is :deadlocked {
-        return Outcome { ending: :deadlocked, steps, state }
-      }
-
-      state.check_final_assertions(program) catch failure {
-        return Outcome { ending: :failed(failure), steps, state }
-      }
-
-      ending: Ending = if chosen is some(move) { :cannot_move(move.thread) } else { :finished }
-      return Outcome { ending, steps, state }
+      return Outcome { ending: ending_at_rest(program, state, chosen), steps, state }
     }
 
     if steps == plan.max_steps { return Outcome { ending: :out_of_steps, steps, state } }
     move = chosen else {
       edit picker = rng else return Outcome { ending: :out_of_schedule, steps, state }
-      thread = roster.movers.slot_at(picker.below(roster.movers.total))
-      waiters = state.wakeable(program, setting, thread)
-
-      // Drawing a number when there's no choice would change what every seed does.
-      Move { thread, wakes: if waiters.size > 1 { picker.choice(waiters) } else { none } }
+      draw_move(program, state, roster, edit picker)
     }
 
-    if not roster.may_choose(move.thread) {
-      return Outcome { ending: :cannot_move(move.thread), steps, state }
+    if refusal(program, state, roster, move) is some(ending) {
+      return Outcome { ending, steps, state }
     }
 
-    if move.wakes is some(waiter)
-        and not state.wakeable(program, setting, move.thread).has(waiter) {
-      return Outcome { ending: :cannot_wake(move.thread, waiter), steps, state }
-    }
-
-    proof if state.is_waiting(move.thread) {
-      machine.a_waiter_is_at_its_wait(state, program, move.thread)
-    }
-
-    spec before = state
     steps += 1
     source = state.statement_of(program, move.thread).source
-    event = state.step(program, move) catch failure {
+    event = take_step(program, edit state, edit roster, move) catch failure {
       return Outcome { ending: :failed(failure), steps, state }
     }
 
-    prove every thread: Int {
-      state.has_status_from(before, program, move.thread, event, thread)
-    } by {
-      machine.event_tells_status(before, state, program, move, event, thread)
-    }
-
-    roster.update(program, state, move.thread, event)
     watch(Step { number: steps, move, source, event }, state)
   }
 }
 
 pub fn run_unwatched(program: Program, setting: Setting, plan: Plan) -> Outcome {
   run(program, setting, plan, (_, _) => {})
+}
+
+// How a run ends once no thread is ready. `chosen` is the schedule's next move, if it has one.
+fn ending_at_rest(program: Program, state: State, chosen: Move?) -> Ending {
+  if state.standing(program) is :deadlocked { return :deadlocked }
+  state.check_final_assertions(program) catch failure { return :failed(failure) }
+  if chosen is some(move) { :cannot_move(move.thread) } else { :finished }
+}
+
+fn draw_move(program: Program, state: State, roster: Roster, edit rng: random.Rng) -> Move {
+  thread = roster.movers.slot_at(rng.below(roster.movers.total))
+  waiters = state.wakeable(program, roster.setting, thread)
+
+  // Drawing a number when there's no choice would change what every seed does.
+  Move { thread, wakes: if waiters.size > 1 { rng.choice(waiters) } else { none } }
+}
+
+// Why a move can't be made, or none if it can.
+fn refusal(program: Program, state: State, roster: Roster, move: Move) -> Ending? {
+  proved require state.is_sound(program) and roster.is_up_to_date(program, state)
+  claim if result is none { state.allows(program, roster.setting, move) }
+
+  if not roster.may_choose(move.thread) { return :cannot_move(move.thread) }
+  waiter = move.wakes else return none
+  if state.wakeable(program, roster.setting, move.thread).has(waiter) { return none }
+  :cannot_wake(move.thread, waiter)
+}
+
+// Takes a step, and keeps the roster up to date with it.
+fn take_step(program: Program, edit state: State, edit roster: Roster, move: Move) -> Event {
+  proved require state.is_sound(program) and state.can_make(program, move)
+  proved require roster.is_up_to_date(program, state)
+  claim if succeeds { roster.is_up_to_date(program, state) }
+
+  proof if state.is_waiting(move.thread) {
+    machine.a_waiter_is_at_its_wait(state, program, move.thread)
+  }
+
+  spec before = state
+  event = state.step(program, move)
+  roster.update(program, state, move.thread, event)
+  prove every thread, status in roster.statuses { status == state.status(program, thread) } by {
+    machine.event_tells_status(before, state, program, move, event, thread)
+    cases state.involves(move.thread, event, thread)
+  }
+
+  event
 }
