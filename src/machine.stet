@@ -116,6 +116,7 @@ fn State.blocked_threads(self) -> Set<Int> {
   blocked
 }
 
+// This looks at every thread, so a run keeps a Roster instead of asking at each step.
 pub fn State.standing(self, program: Program) -> Standing {
   claim (result is :deadlocked) == @is_deadlocked(program)
   claim (result is :finished) == @has_finished(program)
@@ -140,6 +141,14 @@ pub fn State.standing(self, program: Program) -> Standing {
 
   if not ready.is_empty() { return :running(ready) }
   if is_any_unfinished { :deadlocked } else { :finished }
+}
+
+// The threads that can move with no option. There are none after a deadlock, or once all finish.
+pub fn State.ready_threads(self, program: Program) -> List<Int> {
+  claim every thread: Int { result.has(thread) == @can_move(program, thread) }
+  claim result.is_sorted()
+
+  if @standing(program) is :running(ready) { ready } else { [] }
 }
 
 pub spec fn State.is_waiting(self, thread: Int) -> Bool {

@@ -1,4 +1,9 @@
 // Keeps track of the threads that a run may choose, so that no step has to look at them all.
+//
+// `State.standing` and `State.movers` work out the same from any one state, by looking at every
+// thread. A roster is quicker only because it follows one run from its start, step by step. The
+// search goes from one stored state to another, and would have to store a roster with each. The
+// trace prints every queue at each step, so a roster would save it little.
 import ./machine { Event, State, Status }
 import ./program { Program }
 import ./setting { Setting }

@@ -45,13 +45,6 @@ fn state_at(reached: Reached, at: Size) -> State {
   bytes.try_decode<State>(reached.key_at(at)) else panic("a state reads back")
 }
 
-fn ready_threads(program: Program, state: State) -> List<Int> {
-  claim every thread: Int { result.has(thread) == state.can_move(program, thread) }
-  claim result.is_sorted()
-
-  if state.standing(program) is :running(threads) { threads } else { [] }
-}
-
 // Of two schedules that are as short, the one that switches threads less is easier to follow. A
 // plain signal comes first, so one that names the longest waiter never reaches a new state.
 fn moves_in_order(
@@ -203,9 +196,10 @@ fn try_every_schedule(program: Program, setting: Setting, max_bytes: Int) -> Ver
     invariant every at in 0..from { is_fully_explored(program, setting, states[at], states) }
 
     state = state_at(reached, from)
-    standing = state.standing(program)
-    if standing is :finished { can_finish = true }
-    ready: List<Int> = if standing is :running(threads) { threads } else { [] }
+    ready = state.ready_threads(program)
+
+    // This can't be a deadlock, since reaching one ends the search.
+    if ready.is_empty() { can_finish = true }
 
     previous = reached.value_at(from)?.move.thread
     in_order = moves_in_order(program, setting, state, ready, previous)

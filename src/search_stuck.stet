@@ -81,7 +81,7 @@ fn stuck_beyond(
     are_cleared(program, states, places)
   }
 
-  var state = state_at(reached, root), ready = ready_threads(program, state)
+  var state = state_at(reached, root), ready = state.ready_threads(program)
   var walk = Walk { last_got_on: List.filled(program.threads.size, -1) }
   places[root] = 0
   walk.visit(program, root, state)
@@ -105,7 +105,7 @@ fn stuck_beyond(
       }
 
       state = state_at(reached, walk.visits[walk.current].state)
-      ready = ready_threads(program, state)
+      ready = state.ready_threads(program)
       continue
     }
 
@@ -127,7 +127,7 @@ fn stuck_beyond(
       proof step_keeps_order(program, before, walk, seen, seen + [next], thread, seen.size)
       spec seen += [next]
       state = next
-      ready = ready_threads(program, state)
+      ready = state.ready_threads(program)
     }
   }
 

@@ -50,8 +50,7 @@ fn monitor_line(program: Program, rule: Rule, layout: MonitorLayout, monitor: Mo
 
 // A line for the threads that can move, one for the semaphores and one for each monitor.
 pub fn queues(program: Program, state: State) -> Text {
-  ready: List<Int> = if state.standing(program) is :running(threads) { threads } else { [] }
-  var lines: List<Text> = [queue(program, "ready", ready)]
+  var lines: List<Text> = [queue(program, "ready", state.ready_threads(program))]
   var semaphores = List<Text>()
   for slot, name in slot_names(program.semaphores) {
     semaphore = state.semaphores[slot]
