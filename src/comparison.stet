@@ -65,7 +65,7 @@ fn details(request: Request, program: Program, setting: Setting, verdict: Verdic
     }
     :broken(plan) => {
       outcome = runner.run_unwatched(program, setting, plan)
-      if outcome.ending is not (:deadlocked | :failed(_)) { panic("a failure can be replayed") }
+      if outcome.ending.kind() != :broken { panic("a failure can be replayed") }
       command = replay_command(request, program, setting, plan)
       "{trace.ending(program, outcome)}To watch it: {command}"
     }

@@ -7,7 +7,7 @@ import ./comparison
 import ./monitor { Rule }
 import ./parser
 import ./program { Program }
-import ./runner { Ending, Outcome, Plan }
+import ./runner { EndingKind, Outcome, Plan }
 import ./schedule
 import ./search { Grade }
 import ./setting { Setting }
@@ -73,13 +73,11 @@ fn load(file: cli.File) -> Program {
   }
 }
 
-fn exit_for(ending: Ending) -> Exit {
-  match ending {
-    :finished => :all_well
-    :deadlocked | :failed(_) => :found_bug
-    :cannot_move(_) | :cannot_wake(_, _) => :bad_input
-    :out_of_schedule | :out_of_steps => :undecided
-  }
+table exit_for(ending: EndingKind) -> Exit {
+  :finished => :all_well
+  :broken   => :found_bug
+  :refused  => :bad_input
+  :stopped  => :undecided
 }
 
 fn RunOptions.setting(self) -> Setting {
@@ -125,7 +123,7 @@ fn run(
   }
 
   print(trace.ending(program, outcome))
-  exit_for(outcome.ending)
+  exit_for(outcome.ending.kind())
 }
 
 fn exit_for_grades(grades: [Grade]) -> Exit {

@@ -19,6 +19,18 @@ pub type Ending =
   | cannot_move(thread: Int)
   | cannot_wake(thread: Int, waiter: Int)
 
+// What an ending counts as, for a search and for the exit code.
+pub type EndingKind = finished | broken | refused | stopped
+
+pub fn Ending.kind(self) -> EndingKind {
+  match self {
+    :finished => :finished
+    :deadlocked | :failed(_) => :broken
+    :cannot_move(_) | :cannot_wake(_, _) => :refused
+    :out_of_schedule | :out_of_steps => :stopped
+  }
+}
+
 // A step that fails is counted.
 pub data Outcome { ending: Ending, steps: Int, state: State }
 

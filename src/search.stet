@@ -248,13 +248,13 @@ fn try_every_schedule(program: Program, setting: Setting, max_bytes: Int) -> Ver
 fn breaking_seed(program: Program, setting: Setting, states: Size) -> Int? {
   for seed in 1..=seed_count(states) {
     outcome = runner.run_unwatched(program, setting, Plan { seed, max_steps: steps_per_seed })
-    if outcome.ending is :deadlocked | :failed(_) { return seed }
+    if outcome.ending.kind() == :broken { return seed }
   }
 
   var seed = 1, steps_left = Int(states)
   while steps_left > steps_per_seed {
     outcome = runner.run_unwatched(program, setting, Plan { seed, max_steps: steps_left })
-    if outcome.ending is :deadlocked | :failed(_) { return seed }
+    if outcome.ending.kind() == :broken { return seed }
     steps_left -= outcome.steps
     seed += 1
   }
