@@ -1,6 +1,8 @@
 // Checks the machine and the search against the model.
 import random
-import ./comparison { Request }
+import ./assumptions
+import ./comparison
+import ./findings { Request }
 import ./machine { State }
 import ./model { Finding, Model, model_of }
 import ./model_programs { Op, Team, Value, first_line, source_of }
@@ -123,7 +125,7 @@ pub fn compare_searches(teams: [Team], setting: Setting, max_states: Int) -> Fin
       expect verdict == :safe(states, can_finish)
       for report in [
         comparison.finding(request, program, setting, verdict),
-        comparison.brief_finding(request, program, setting, verdict),
+        assumptions.finding(request, program, setting, verdict),
       ] {
         expect report.lower_ascii().contains("no schedule finishes") == not can_finish
       }

@@ -1,6 +1,9 @@
-// Which settings to try a program under, and what their grades show that it relies on.
+// Which settings `assumptions` tries a program under, what it says of each, and what their grades
+// show that the program relies on.
+import ./findings { Request }
 import ./monitor { Rule }
-import ./search { Grade }
+import ./program { Program }
+import ./search { Grade, Verdict }
 import ./setting { Setting }
 
 // `options` has an item for each rule that they were tried under.
@@ -32,6 +35,14 @@ pub fn try_settings<E>(grade: fn(Setting) -> Grade fails E) -> Grades {
   grades
 }
 
+// A line with the setting and its grade, which has details only if it's broken.
+pub fn finding(request: Request, program: Program, setting: Setting, verdict: Verdict) -> Text {
+  note = if verdict is :safe(_, false) { ", but no schedule finishes" } else { "" }
+  line = "{setting.written()}: {verdict.grade().name}{note}\n"
+  if verdict.grade() != :broken { return line }
+  line + findings.details(request, program, setting, verdict)
+}
+
 pub fn Grades.list(self) -> List<Grade> {
   var all: List<Grade?> = [@hoare, @mesa]
   for tried in @options { all.append([tried.any_waiter, tried.spurious, tried.both]) }
@@ -40,8 +51,8 @@ pub fn Grades.list(self) -> List<Grade> {
 
 fn Grades.are_all_safe(self) -> Bool { @list().all(grade => grade == :safe) }
 
-pub fn Grades.conclusions(self) -> List<Str> {
-  lines: List<(Str, Bool)> = [
+pub fn Grades.conclusions(self) -> List<Text> {
+  lines: List<(Text, Bool)> = [
     ("It's broken under both rules.", @hoare == :broken and @mesa == :broken),
     (
       "It relies on a signal handing the monitor over at once.",
@@ -54,10 +65,7 @@ pub fn Grades.conclusions(self) -> List<Str> {
     ),
     ("It relies on no waiter waking without a signal.", @options.any(it => it.spurious == :broken)),
     ("It breaks with both options together.", @options.any(it => it.both == :broken)),
-    (
-      "Some schedules weren't tried. Raise --memory to try more, or use `wakeup run` to follow one to its end.",
-      @list().has(:undecided),
-    ),
+    ("Some schedules weren't tried. {findings.advice}", @list().has(:undecided)),
     ("It relies on none of these assumptions.", @are_all_safe()),
   ]
 

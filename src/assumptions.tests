@@ -41,7 +41,7 @@ fn conclusions_on(grades: [Grade]) -> List<Text> {
   var left = grades.reversed()
   found = try_settings(_ => left.pop() else panic("no more settings are tried"))
   expect found.list() == grades
-  found.conclusions().map(line => "{line}")
+  found.conclusions()
 }
 
 test "every conclusion that applies is given, in order" {

@@ -1,6 +1,6 @@
 import ./assumptions
-import ./helpers { schedule_of }
 import ./parser
+import ./runner { Plan }
 
 const request = Request { file: copy "p".bytes, megabytes: 1 }
 const under_hoare = Setting { rule: :hoare }
@@ -9,7 +9,7 @@ const under_mesa = Setting { rule: :mesa }
 test "the conclusion says no more than was found under each rule" {
   bad: Verdict = each(:broken(Plan {}), :stuck(Plan {}, [0]))
   grades = [:safe(1, true), bad, :undecided(1)].map(verdict => verdict.grade())
-  expect grades.flat_map(hoare => grades.map(mesa => "{conclusion(hoare, mesa)}")) == [
+  expect grades.flat_map(hoare => grades.map(mesa => conclusion(hoare, mesa))) == [
     "The program is safe under both rules.",
     "The program relies on a signal handing the monitor over at once.",
     "No failure was found, but some schedules weren't tried. Raise --memory to try more, or use `wakeup run` to follow one to its end.",
@@ -71,13 +71,3 @@ test "no run fails that an undecided finding says was tried" (turns: Turns, max_
     expect runner.run_unwatched(program, under_mesa, plan).ending is :out_of_steps
   }
 }
-
-test "a schedule that's too long to print is found again with the same memory" {
-  program = parser.parse(`thread t[2] {}`)
-  plan = Plan { chosen: schedule_of(List.filled_by(50_000, at => at % 2)) }
-  expect replay_command(request, program, under_hoare, plan)
-    == "wakeup compare p --memory 1 --watch hoare"
-}
-
-expect shell_word("-it's") == "./" + shlex.quote("-it's")
-expect shell_word("-a\n'b") == `./$'\055a\012\047b'`

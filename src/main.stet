@@ -4,6 +4,7 @@ import io
 import system
 import ./assumptions
 import ./comparison
+import ./findings { Request }
 import ./monitor { Rule }
 import ./parser
 import ./program { Program }
@@ -133,7 +134,7 @@ fn exit_for_grades(grades: [Grade]) -> Exit {
 
 fn compare(file: cli.File, options: CompareOptions, print: fn([u8]) fails io.Error) -> Exit {
   program = load(file)
-  request = comparison.Request { file: file.setting().exact_bytes(), megabytes: options.memory }
+  request = Request { file: file.setting().exact_bytes(), megabytes: options.memory }
   if options.watch is some(rule) {
     setting = options.setting(rule)
     verdict = search.search(program, setting, request.max_bytes())
@@ -164,10 +165,10 @@ fn find_assumptions(
   print: fn([u8]) fails io.Error,
 ) -> Exit {
   program = load(file)
-  request = comparison.Request { file: file.setting().exact_bytes(), megabytes: options.memory }
+  request = Request { file: file.setting().exact_bytes(), megabytes: options.memory }
   grades = assumptions.try_settings(setting => {
     verdict = search.search(program, setting, request.max_bytes())
-    print(comparison.brief_finding(request, program, setting, verdict))
+    print(assumptions.finding(request, program, setting, verdict))
     verdict.grade()
   })
 
