@@ -13,8 +13,6 @@ import ./schedule { Schedule }
 import ./search
 import ./setting { Setting }
 
-const request = Request { file: [], megabytes: 1 }
-
 // The machine keeps `me`, and then each variable and count of turns in the order of their lines.
 fn locals_in(model: Model, number: Int) -> List<Int> {
   thread = model.now.threads[number]
@@ -115,17 +113,18 @@ pub fn compare_searches(teams: [Team], setting: Setting, max_states: Int) -> Fin
     }
   }
 
+  request = Request { program, file: [], megabytes: 1 }
   match finding {
     :breaks(fewest_steps) => expect steps == fewest_steps
     :stuck(fewest_steps) => {
-      report = comparison.finding(request, program, setting, verdict)
+      report = comparison.finding(request, setting, verdict)
       expect_stuck(report, program, model_of(teams, setting), fewest_steps)
     }
     :safe(states, can_finish) => {
       expect verdict == :safe(states, can_finish)
       for report in [
-        comparison.finding(request, program, setting, verdict),
-        assumptions.finding(request, program, setting, verdict),
+        comparison.finding(request, setting, verdict),
+        assumptions.finding(request, setting, verdict),
       ] {
         expect report.lower_ascii().contains("no schedule finishes") == not can_finish
       }

@@ -2,7 +2,6 @@
 // show that the program relies on.
 import ./findings { Request }
 import ./monitor { Rule }
-import ./program { Program }
 import ./search { Grade, Verdict }
 import ./setting { Setting }
 
@@ -36,11 +35,11 @@ pub fn try_settings<E>(grade: fn(Setting) -> Grade fails E) -> Grades {
 }
 
 // A line with the setting and its grade, which has details only if it's broken.
-pub fn finding(request: Request, program: Program, setting: Setting, verdict: Verdict) -> Text {
+pub fn finding(request: Request, setting: Setting, verdict: Verdict) -> Text {
   note = if verdict is :safe(_, false) { ", but no schedule finishes" } else { "" }
   line = "{setting.written()}: {verdict.grade().name}{note}\n"
   if verdict.grade() != :broken { return line }
-  line + findings.details(request, program, setting, verdict)
+  line + findings.details(request, setting, verdict)
 }
 
 pub fn Grades.list(self) -> List<Grade> {

@@ -1,11 +1,10 @@
 // What `compare` says of the search under each rule, and what the two show about the program.
 import ./findings { Request }
-import ./program { Program }
 import ./search { Grade, Verdict }
 import ./setting { Setting }
 
-pub fn finding(request: Request, program: Program, setting: Setting, verdict: Verdict) -> Text {
-  "{setting.heading()}\n" + findings.details(request, program, setting, verdict)
+pub fn finding(request: Request, setting: Setting, verdict: Verdict) -> Text {
+  "{setting.heading()}\n" + findings.details(request, setting, verdict)
 }
 
 pub table conclusion(hoare: Grade, mesa: Grade) -> Text {

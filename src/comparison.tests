@@ -1,8 +1,8 @@
 import ./assumptions
 import ./parser
+import ./program { Program }
 import ./runner { Plan }
 
-const request = Request { file: copy "p".bytes, megabytes: 1 }
 const under_hoare = Setting { rule: :hoare }
 const under_mesa = Setting { rule: :mesa }
 
@@ -31,9 +31,13 @@ test "either command suggests a run whenever it ends with no verdict" {
     == [grades.hoare, grades.mesa].has(:undecided)
 }
 
+fn finding_on(program: Program, setting: Setting, max_bytes: Int) -> Text {
+  request = Request { program, file: copy "p".bytes, megabytes: 1 }
+  finding(request, setting, search.search(program, setting, max_bytes))
+}
+
 fn last_line_on(source: Str) -> Text {
-  program = parser.parse(source)
-  text = finding(request, program, under_hoare, search.search(program, under_hoare, 1000))
+  text = finding_on(parser.parse(source), under_hoare, 1000)
   "{text.lines().last() else ""}"
 }
 
@@ -63,7 +67,7 @@ fn number_of(noun: Str, text: Str) -> Size? {
 
 test "no run fails that an undecided finding says was tried" (turns: Turns, max_bytes: Room) {
   program = late_failure(turns)
-  text = finding(request, program, under_mesa, search.search(program, under_mesa, max_bytes))
+  text = finding_on(program, under_mesa, max_bytes)
   if not text.contains("Undecided") { return }
   seeds = number_of("seed", text) else panic("it says how many seeds were tried")
   for seed in 1..=seeds {

@@ -12,8 +12,8 @@ const max_command_bytes = 100_000
 // Both commands end with this when a search has no verdict.
 pub const advice = "Raise --memory to try more, or use `wakeup run` to follow one to its end."
 
-// What the command line asked for.
-pub data Request { file: List<u8>, megabytes: Int }
+// The program that the command line asked to search, its file's name, and the memory to use.
+pub data Request { program: Program, file: List<u8>, megabytes: Int }
 
 pub fn Request.max_bytes(self) -> Int { @megabytes * 1_000_000 }
 
@@ -32,11 +32,11 @@ fn shell_word(file: [u8]) -> Text {
   "{folder}$'{escaped.join("")}'"
 }
 
-fn replay_command(request: Request, program: Program, setting: Setting, plan: Plan) -> Text {
+fn replay_command(request: Request, setting: Setting, plan: Plan) -> Text {
   choice = if plan.seed is some(seed) {
     "--seed {seed}"
   } else {
-    "--schedule {shlex.quote(plan.chosen.written(program))}"
+    "--schedule {shlex.quote(plan.chosen.written(request.program))}"
   }
 
   file = shell_word(request.file)
@@ -50,7 +50,8 @@ fn replay_command(request: Request, program: Program, setting: Setting, plan: Pl
 fn counted(states: Int) -> Text { states.with_noun("state", "states") }
 
 // The indented lines that say what was found.
-pub fn details(request: Request, program: Program, setting: Setting, verdict: Verdict) -> Text {
+pub fn details(request: Request, setting: Setting, verdict: Verdict) -> Text {
+  program = request.program
   text: Text = match verdict {
     :safe(states, can_finish) => {
       note = if can_finish { "" } else { "\nNo schedule finishes, either: it runs forever." }
@@ -59,12 +60,12 @@ pub fn details(request: Request, program: Program, setting: Setting, verdict: Ve
     :broken(plan) => {
       outcome = runner.run_unwatched(program, setting, plan)
       if outcome.ending.kind() != :broken { panic("a failure can be replayed") }
-      command = replay_command(request, program, setting, plan)
+      command = replay_command(request, setting, plan)
       "{trace.ending(program, outcome)}To watch it: {command}"
     }
     :stuck(plan, threads) => {
       outcome = runner.run_unwatched(program, setting, plan)
-      command = replay_command(request, program, setting, plan)
+      command = replay_command(request, setting, plan)
       "{trace.stuck_ending(program, outcome, threads)}To watch it: {command}"
     }
     :undecided(states) => {

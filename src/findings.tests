@@ -2,10 +2,9 @@ import ./helpers { schedule_of }
 import ./parser
 
 test "a schedule that's too long to print is found again with the same memory" {
-  request = Request { file: copy "p".bytes, megabytes: 1 }
-  program = parser.parse(`thread t[2] {}`)
+  request = Request { program: parser.parse(`thread t[2] {}`), file: copy "p".bytes, megabytes: 1 }
   plan = Plan { chosen: schedule_of(List.filled_by(50_000, at => at % 2)) }
-  expect replay_command(request, program, Setting { rule: :hoare }, plan)
+  expect replay_command(request, Setting { rule: :hoare }, plan)
     == "wakeup compare p --memory 1 --watch hoare"
 }
 

@@ -10,7 +10,7 @@ import ./parser
 import ./program { Program }
 import ./runner { EndingKind, Outcome, Plan }
 import ./schedule
-import ./search { Grade }
+import ./search { Grade, Verdict }
 import ./setting { Setting }
 import ./trace
 
@@ -127,49 +127,52 @@ fn run(
   exit_for(outcome.ending.kind())
 }
 
+fn request_for(file: cli.File, megabytes: Megabytes) -> Request {
+  Request { program: load(file), file: file.setting().exact_bytes(), megabytes }
+}
+
+// Searches under one setting, and shows the verdict before any other search begins.
+fn try_setting(request: Request, setting: Setting, show: fn(Verdict) fails io.Error) -> Grade {
+  verdict = search.search(request.program, setting, request.max_bytes())
+  show(verdict)
+  verdict.grade()
+}
+
 fn exit_for_grades(grades: [Grade]) -> Exit {
   if grades.has(:broken) { return :found_bug }
   if grades.has(:undecided) { :undecided } else { :all_well }
 }
 
-fn compare(file: cli.File, options: CompareOptions, print: fn([u8]) fails io.Error) -> Exit {
-  program = load(file)
-  request = Request { file: file.setting().exact_bytes(), megabytes: options.memory }
-  if options.watch is some(rule) {
-    setting = options.setting(rule)
-    verdict = search.search(program, setting, request.max_bytes())
-    print(match verdict {
-      :broken(plan) => trace.ending(program, watch(program, setting, plan, print))
-      :stuck(plan, threads) =>
-        trace.stuck_ending(program, watch(program, setting, plan, print), threads)
-      :safe(_, _) | :undecided(_) => comparison.finding(request, program, setting, verdict)
-    })
-
-    return exit_for_grades([verdict.grade()])
-  }
-
+fn compare(request: Request, options: CompareOptions, print: fn([u8]) fails io.Error) -> Exit {
   grades = [Rule.hoare, :mesa].map(rule => {
     setting = options.setting(rule)
-    verdict = search.search(program, setting, request.max_bytes())
-    print(comparison.finding(request, program, setting, verdict) + "\n")
-    verdict.grade()
+    try_setting(
+      request,
+      setting,
+      verdict => print(comparison.finding(request, setting, verdict) + "\n"),
+    )
   })
 
   print("{comparison.conclusion(grades[0], grades[1])}\n")
   exit_for_grades(grades)
 }
 
-fn find_assumptions(
-  file: cli.File,
-  options: AssumptionsOptions,
-  print: fn([u8]) fails io.Error,
-) -> Exit {
-  program = load(file)
-  request = Request { file: file.setting().exact_bytes(), megabytes: options.memory }
+// `compare --watch` prints each step of the failure that it finds, or else just the finding.
+fn watch_failure(request: Request, setting: Setting, print: fn([u8]) fails io.Error) -> Exit {
+  program = request.program
+  grade = try_setting(request, setting, verdict => print(match verdict {
+    :broken(plan) => trace.ending(program, watch(program, setting, plan, print))
+    :stuck(plan, threads) =>
+      trace.stuck_ending(program, watch(program, setting, plan, print), threads)
+    :safe(_, _) | :undecided(_) => comparison.finding(request, setting, verdict)
+  }))
+
+  exit_for_grades([grade])
+}
+
+fn find_assumptions(request: Request, print: fn([u8]) fails io.Error) -> Exit {
   grades = assumptions.try_settings(setting => {
-    verdict = search.search(program, setting, request.max_bytes())
-    print(assumptions.finding(request, program, setting, verdict))
-    verdict.grade()
+    try_setting(request, setting, verdict => print(assumptions.finding(request, setting, verdict)))
   })
 
   print("\n{grades.conclusions().join("\n")}\n")
@@ -189,8 +192,10 @@ fn main() -> u8 {
         program = load(file)
         run(program, options.setting(), plan_for(program, options), options.quiet, print)
       }
-      :compare(file, options) => compare(file, options, print)
-      :assumptions(file, options) => find_assumptions(file, options, print)
+      :compare(file, options) if options.watch is some(rule) =>
+        watch_failure(request_for(file, options.memory), options.setting(rule), print)
+      :compare(file, options) => compare(request_for(file, options.memory), options, print)
+      :assumptions(file, options) => find_assumptions(request_for(file, options.memory), print)
     }
   }) catch e {
     return match e {
