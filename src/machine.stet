@@ -1,5 +1,6 @@
 // The state of a running program, and what one step of one thread does to it.
-part machine_soundness, machine_status, machine_steps, proofs/soundness, proofs/status
+part machine_next_step, machine_soundness, machine_status, machine_steps
+part proofs/soundness, proofs/status
 
 import bytes { Bytes }
 import ./expression { Expr, Fault, Memory, Reference, Slots, Variable }
@@ -203,6 +204,13 @@ pub fn State.memory(self, thread: Int?) -> Memory {
     local: if thread is some(number) { @threads[number].locals } else { [] },
   }
 }
+
+// The semaphore or the condition that a statement names, once its index is worked out.
+fn State.slot_of(self, thread: Int, reference: Reference) -> Size? {
+  reference.slot(@memory(thread)) catch _ { none }
+}
+
+fn State.occupant_of(self, monitor: Size) -> Int? { (try @monitors.get(monitor)).occupant }
 
 fn State.go_to(edit self, program: Program, thread: Int, target: Size) {
   spec statements = code_of(program, thread)

@@ -1,5 +1,5 @@
-// What one step may do to the semaphores, the monitors and the other threads. In each of these,
-// `self` is the state after `thread` has taken a step from `before`.
+// What one step may do to the semaphores, the monitors and the other threads. Only claims use
+// these. In each method, `self` is the state after a thread has taken a step from `before`.
 part of machine
 
 pub spec fn State.is_after_step(self, before: State, program: Program, move: Move) -> Bool {
@@ -9,35 +9,6 @@ pub spec fn State.is_after_step(self, before: State, program: Program, move: Mov
     and @semaphores_follow(before, thread, action)
     and @monitors_follow(before, move, action)
     and @threads_follow(before, program, thread, action)
-}
-
-spec fn State.action_of(self, program: Program, thread: Int) -> Action? {
-  (try @statement_at(program, thread)).action
-}
-
-// This is none for a thread that has finished, and for a number that isn't a thread's.
-spec fn State.statement_at(self, program: Program, thread: Int) -> Statement? {
-  code_of(program, thread).get((try @threads.get(thread)).at)
-}
-
-spec fn code_of(program: Program, thread: Int) -> [Statement] {
-  number = program.threads.get(thread)?.body else return []
-  body = program.bodies.get(number) else return []
-  body.code
-}
-
-// The semaphore or the condition that a statement names, once its index is worked out.
-fn State.slot_of(self, thread: Int, reference: Reference) -> Size? {
-  reference.slot(@memory(thread)) catch _ { none }
-}
-
-// Whether a thread's next statement is a signal on a condition where `waiter` waits.
-spec fn State.signals_to(self, program: Program, thread: Int, waiter: Int) -> Bool {
-  @action_of(program, thread) is some(:signal(number, condition))
-    and @slot_of(thread, condition) is some(slot)
-    and @monitors.get(number) is some(monitor)
-    and monitor.conditions.get(slot) is some(waiters)
-    and waiters.has(waiter)
 }
 
 spec fn differs_only_at<T: Exact + Equal>(after: [T], before: [T], at: Int) -> Bool {
@@ -111,12 +82,6 @@ spec fn State.lets_through(self, before: State, thread: Int, action: Action, oth
   }
 }
 
-spec fn State.semaphore_named(self, thread: Int, reference: Reference) -> Semaphore? {
-  @semaphores.get(try @slot_of(thread, reference))
-}
-
-fn State.occupant_of(self, monitor: Size) -> Int? { (try @monitors.get(monitor)).occupant }
-
 // Where a thread comes to rest, once it has followed any jumps. None follows a jump back.
 spec fn landing(code: [Statement], at: Int) -> Int {
   claim result == at or 0 <= result <= Int.max_value()
@@ -171,39 +136,4 @@ spec fn State.has_no_stray_effect(self, before: State, program: Program, thread:
       }
     else => @shared == before.shared
   }
-}
-
-// Whether a thread's next step goes wrong.
-pub spec fn State.goes_wrong(self, program: Program, thread: Int) -> Bool {
-  action = @action_of(program, thread) else return false
-  match action {
-    :assertion(assertion) => not @meets(thread, assertion)
-    :enter(_) | :leave(_) | :repeat(_, _, _) | :exit_loop(_, _) | :jump(_) => false
-    :update(_, _) if @threads.get(thread)?.pending is not none => false
-    :assign(target, value) | :update(target, value) =>
-      @slot_of(thread, target.reference) is none or @value_of(thread, value) is none
-    :branch(condition, _) => @value_of(thread, condition) is none
-    :wait(monitor, _) if @monitors.get(monitor) is some(it) and it.signaled.has(thread) => false
-    :wait(monitor, _) if @monitors.get(monitor) is some(it) and it.has_waiter(thread) => false
-    :down(named) | :wait(_, named) | :signal(_, named) | :broadcast(_, named) =>
-      @slot_of(thread, named) is none
-    :up(named) => (@semaphore_named(thread, named)?.count else Int.max_value()) == Int.max_value()
-  }
-}
-
-pub spec fn State.can_fail(self, program: Program) -> Bool {
-  if @has_finished(program) { return not @meets_final_assertions(program) }
-  any thread in 0..@threads.size { @can_move(program, thread) and @goes_wrong(program, thread) }
-}
-
-pub spec fn State.meets_final_assertions(self, program: Program) -> Bool {
-  every final in program.final_assertions { @meets(none, final.0) }
-}
-
-spec fn State.meets(self, thread: Int?, assertion: Assertion) -> Bool {
-  @value_of(thread, assertion.condition) is some(value) and value != 0
-}
-
-fn State.value_of(self, thread: Int?, expr: Expr) -> Int? {
-  expr.value(@memory(thread)) catch _ { none }
 }
