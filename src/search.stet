@@ -129,7 +129,9 @@ fn try_every_schedule(program: Program, setting: Setting, max_bytes: Int) -> Ver
   while from < reached.size {
     invariant 0 <= from <= states.size and states.has(start)
     invariant lists(reached, states) and are_well(program, states)
-    invariant every at in 0..from { is_fully_explored(program, setting, states[at], states) }
+    invariant every at in 0..from {
+      is_explored_with_options(program, setting, states[at], states)
+    }
 
     state = state_at(reached, from)
     ready = state.ready_threads(program)
@@ -142,8 +144,13 @@ fn try_every_schedule(program: Program, setting: Setting, max_bytes: Int) -> Ver
     for done, move in in_order {
       invariant from < states.size and states[from] == state and states.has(start)
       invariant lists(reached, states) and are_well(program, states)
-      invariant every at in 0..from { is_fully_explored(program, setting, states[at], states) }
-      invariant every at in 0..done { moves_into(program, state, in_order[at], states) }
+      invariant every at in 0..from {
+        is_explored_with_options(program, setting, states[at], states)
+      }
+
+      invariant every at in 0..done {
+        steps_into_with_options(program, state, in_order[at], states)
+      }
 
       origin = Origin { from, move }
       next = after_step(program, state, move) else return :broken(replay_of(reached, origin))

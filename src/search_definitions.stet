@@ -16,34 +16,39 @@ spec fn survives(program: Program, setting: Setting, state: State, schedule: [Mo
 }
 
 // The state after these moves, up to the first that isn't allowed or fails.
-spec fn after_moves(program: Program, setting: Setting, state: State, schedule: [Move]) -> State {
+spec fn after_schedule_with_options(
+  program: Program,
+  setting: Setting,
+  state: State,
+  schedule: [Move],
+) -> State {
   move = schedule.first() else return state
   if not state.is_sound(program) or not state.allows(program, setting, move) { return state }
   next = after_step(program, state, move) else return state
-  after_moves(program, setting, next, schedule[1..])
+  after_schedule_with_options(program, setting, next, schedule[1..])
 }
 
 // No schedule breaks the program, or leaves a thread stuck.
 spec fn is_safe(program: Program, setting: Setting, start: State) -> Bool {
   every schedule: List<Move> {
     survives(program, setting, start, schedule)
-      and has_none_stuck(program, after_moves(program, setting, start, schedule))
+      and has_none_stuck(program, after_schedule_with_options(program, setting, start, schedule))
   }
 }
 
 // The state after a step that needs no option, since being stuck is judged by those alone. This is
 // none if the thread can't move, or its step fails.
-spec fn successor(program: Program, state: State, thread: Int) -> State? {
+spec fn after_step_without_options(program: Program, state: State, thread: Int) -> State? {
   if not 0 <= thread < state.threads.size { return none }
   if not state.is_sound(program) or not state.can_move(program, thread) { return none }
   after_step(program, state, Move { thread })
 }
 
 // The state after these threads have moved in turn, up to the first that can't.
-spec fn after_schedule(program: Program, state: State, schedule: [Int]) -> State {
+spec fn after_schedule_without_options(program: Program, state: State, schedule: [Int]) -> State {
   thread = schedule.first() else return state
-  next = successor(program, state, thread) else return state
-  after_schedule(program, next, schedule[1..])
+  next = after_step_without_options(program, state, thread) else return state
+  after_schedule_without_options(program, next, schedule[1..])
 }
 
 // Unlike a List in code, this has no limit on its length.
@@ -53,7 +58,8 @@ spec fn is_stuck(program: Program, state: State, thread: Int) -> Bool {
   opaque
 
   every schedule: AnySchedule {
-    not after_schedule(program, state, schedule.threads).is_getting_on(program, thread)
+    not after_schedule_without_options(program, state, schedule.threads)
+      .is_getting_on(program, thread)
   }
 }
 

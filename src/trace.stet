@@ -65,7 +65,7 @@ pub fn queues(program: Program, state: State) -> Text {
   lines.map(line => "{indent}{line}\n").join("")
 }
 
-fn successor(program: Program, state: State, monitor: Size) -> Text {
+fn handover_phrase(program: Program, state: State, monitor: Size) -> Text {
   name = program.monitors[monitor].name
   thread = state.monitors[monitor].occupant else return "{name} is free"
   "{name} passes to {program.threads[thread].name}"
@@ -95,8 +95,8 @@ fn effect(program: Program, state: State, event: Event) -> Text {
     :entered_again(_, false) => "wakes, and joins the entry queue"
     :woke_spuriously(_, true) => "wakes with no signal, and gets back in"
     :woke_spuriously(_, false) => "wakes with no signal, and joins the entry queue"
-    :left(monitor) => successor(program, state, monitor)
-    :waited(monitor) => "sleeps, and {successor(program, state, monitor)}"
+    :left(monitor) => handover_phrase(program, state, monitor)
+    :waited(monitor) => "sleeps, and {handover_phrase(program, state, monitor)}"
     :signaled(_, woken) if woken.is_empty() => "lost, as nobody is waiting"
     :signaled(monitor, woken) => match state.rule {
       :hoare => "hands {program.monitors[monitor].name} to {names(program, woken, ", then ")}"

@@ -10,18 +10,20 @@ spec fn leads_to(program: Program, from: State, to: State) -> Bool {
 }
 
 proof fn stuck_stays_stuck(program: Program, state: State, mover: Int, next: State) {
-  require successor(program, state, mover) == next
+  require after_step_without_options(program, state, mover) == next
   claim leads_to(program, state, next)
 
   prove every thread: Int {
     if is_stuck(program, state, thread) { is_stuck(program, next, thread) }
   } by {
     prove every schedule: AnySchedule {
-      not after_schedule(program, next, schedule.threads).is_getting_on(program, thread)
+      not after_schedule_without_options(program, next, schedule.threads)
+        .is_getting_on(program, thread)
     } by {
       spec longer = AnySchedule { threads: [mover] + schedule.threads }
       prove longer.threads[1..] == schedule.threads
-      prove not after_schedule(program, state, longer.threads).is_getting_on(program, thread)
+      prove not after_schedule_without_options(program, state, longer.threads)
+        .is_getting_on(program, thread)
     }
   }
 }
@@ -115,7 +117,7 @@ spec fn Walk.has_no_way_back(self, program: Program, seen: [State]) -> Bool {
     every place in start..seen.size {
       every thread in 0..@visits[place].next_thread {
         if seen[place].can_move(program, thread) {
-          steps_into(program, seen[place], thread, seen[start..])
+          steps_into_without_options(program, seen[place], thread, seen[start..])
         }
       }
     }
@@ -134,7 +136,7 @@ proof fn step_keeps_order(
 ) {
   require before.has_no_way_back(program, seen), seen.is_prefix_of(now)
   require 0 <= before.current < seen.size, 0 <= to < now.size == walk.visits.size
-  require successor(program, seen[before.current], mover) == now[to]
+  require after_step_without_options(program, seen[before.current], mover) == now[to]
   require every thread in before.visits[before.current].next_thread..mover {
     not seen[before.current].can_move(program, thread)
   }
@@ -154,14 +156,14 @@ proof fn step_keeps_order(
     every place in start..now.size {
       every thread in 0..walk.visits[place].next_thread {
         if now[place].can_move(program, thread) {
-          steps_into(program, now[place], thread, now[start..])
+          steps_into_without_options(program, now[place], thread, now[start..])
         }
       }
     }
   } by {
     prove place < seen.size and now[place] == seen[place]
     if place != before.current or thread != mover {
-      prove steps_into(program, seen[place], thread, seen[start..])
+      prove steps_into_without_options(program, seen[place], thread, seen[start..])
     }
   }
 }
@@ -180,11 +182,13 @@ proof fn group_has_settled(program: Program, walk: Walk, seen: [State]) {
   }
 
   spec group = seen[start..]
-  prove every place in start..seen.size { is_explored(program, seen[place], group) } by {
+  prove every place in start..seen.size {
+    is_explored_without_options(program, seen[place], group)
+  } by {
     prove walk.has_tried_all(program, seen, place)
   }
 
-  prove every state in group { is_explored(program, state, group) }
+  prove every state in group { is_explored_without_options(program, state, group) }
   prove leads_to(program, seen[seen.size - 1], seen[start])
   prove every thread, last in walk.last_got_on {
     every place in start..seen.size { is_stuck(program, seen[place], thread) == (last < start) }
@@ -200,12 +204,14 @@ proof fn group_has_settled(program: Program, walk: Walk, seen: [State]) {
 }
 
 proof fn never_gets_on(program: Program, group: [State], state: State, thread: Int) {
-  require group.has(state), every each in group { is_explored(program, each, group) }
+  require group.has(state),
+    every each in group { is_explored_without_options(program, each, group) }
   require every each in group { not each.is_getting_on(program, thread) }
   claim is_stuck(program, state, thread)
 
   prove every schedule: AnySchedule {
-    not after_schedule(program, state, schedule.threads).is_getting_on(program, thread)
+    not after_schedule_without_options(program, state, schedule.threads)
+      .is_getting_on(program, thread)
   } by {
     stays_among(program, group, state, schedule.threads)
   }
