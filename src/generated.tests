@@ -62,10 +62,11 @@ fn Author.declare(edit self) {
   @local_count += 1
 }
 
-fn Author.block(edit self, take opener: Op, depth: Int) {
+// Writes `opener`, and then `fewest` statements or up to two more. The caller closes the block.
+fn Author.block(edit self, take opener: Op, fewest: Int, statement: fn(edit Author)) {
   @ops.push(opener)
   outer_locals = @locals.size
-  for _ in 0..@rng.below(3) + Int(depth > 0) { @statement(depth) }
+  for _ in 0..fewest + @rng.below(3) { statement(edit self) }
   @locals.truncate(outer_locals)
 }
 
@@ -88,10 +89,11 @@ fn Author.simple_statement(edit self) {
 fn Author.statement(edit self, depth: Int) {
   if depth == 0 { return @simple_statement() }
   choice = @rng.below(12)
+  fewest = Int(depth > 1)
   if choice < 3 and @inside.size < 2 {
     monitor = if @inside.is_empty() { Int(choice == 0) } else { 1 - @inside[0] }
     @inside.push(monitor)
-    @block(:enter(monitor), depth - 1)
+    @block(:enter(monitor), fewest, (edit inner) => inner.statement(depth - 1))
     _ = @inside.pop()
     return @ops.push(:leave(monitor))
   }
@@ -104,8 +106,11 @@ fn Author.statement(edit self, depth: Int) {
     else => return @simple_statement()
   }
 
-  @block(opener, depth - 1)
-  if choice == 4 { @block(:begin_else, depth - 1) }
+  @block(opener, fewest, (edit inner) => inner.statement(depth - 1))
+  if choice == 4 {
+    @block(:begin_else, fewest, (edit inner) => inner.statement(depth - 1))
+  }
+
   @ops.push(:end)
 }
 
@@ -134,13 +139,21 @@ test "the search agrees with the model on a random program" (program: Int, setti
   _ = compare_searches(random_teams(program, 2), setting, 1000)
 }
 
-// The generator could drift until all that it writes fails at once, and the search met no loop.
+// A generator could drift until all that it writes fails at once, and the search met no loop. So
+// each way of ending has to come up `at_least` times, and not in a trivial program.
+fn expect_every_ending(programs: [List<Team>], at_least: Int, can_break: Bool = true) {
+  findings = programs.map(teams => compare_searches(teams, mesa, 1000))
+  if can_break {
+    expect findings.count(it => it is :breaks(steps) and steps > 5) >= at_least
+  }
+
+  expect findings.count(it => it is :stuck(steps) and steps > 5) >= at_least
+  expect findings.count(it => it is :safe(states, true) and states > 50) >= at_least
+  expect findings.count(it => it is :safe(states, false) and states > 50) >= at_least
+}
+
 test "random programs end in every way" {
-  findings = List.filled_by(400, seed => compare_searches(random_teams(seed, 2), mesa, 1000))
-  expect findings.count(it => it is :breaks(steps) and steps > 5) >= 5
-  expect findings.count(it => it is :stuck(steps) and steps > 5) >= 5
-  expect findings.count(it => it is :safe(states, true) and states > 50) >= 5
-  expect findings.count(it => it is :safe(states, false) and states > 50) >= 5
+  expect_every_ending(List.filled_by(400, seed => random_teams(seed, 2)), at_least: 5)
 }
 
 // A test that names no variable makes a `while` endless, but not an `if`.
@@ -189,10 +202,11 @@ test "the search agrees with the model on threads that spin" (program: Int) {
 }
 
 test "threads that spin end in every way" {
-  findings = List.filled_by(200, seed => compare_searches(spinning_teams(seed), mesa, 1000))
-  expect findings.count(it => it is :stuck(steps) and steps > 5) >= 10
-  expect findings.count(it => it is :safe(states, true) and states > 50) >= 10
-  expect findings.count(it => it is :safe(states, false) and states > 50) >= 10
+  expect_every_ending(
+    List.filled_by(200, seed => spinning_teams(seed)),
+    at_least: 10,
+    can_break: false,
+  )
 }
 
 // Rewrites each `while` that tests a variable as an `opener` that begins `if not test { break }`.
@@ -237,19 +251,12 @@ fn Author.breaking_statement(edit self, depth: Int, is_in_loop: Bool) {
 
   is_loop = opener is not (:enter(_) | :begin_if(_))
   if opener is :enter(_) { @inside.push(monitor) }
-  @breaking_block(opener, depth - 1, is_in_loop or is_loop)
+  @block(opener, 1, (edit inner) => inner.breaking_statement(depth - 1, is_in_loop or is_loop))
   if opener is :begin_if(_) and @rng.below(2) == 0 {
-    @breaking_block(:begin_else, depth - 1, is_in_loop)
+    @block(:begin_else, 1, (edit inner) => inner.breaking_statement(depth - 1, is_in_loop))
   }
 
   @ops.push(if opener is :enter(_) { :leave(@inside.remove(@inside.size - 1)) } else { :end })
-}
-
-fn Author.breaking_block(edit self, take opener: Op, depth: Int, is_in_loop: Bool) {
-  @ops.push(opener)
-  outer_locals = @locals.size
-  for _ in 0..=@rng.below(3) { @breaking_statement(depth, is_in_loop) }
-  @locals.truncate(outer_locals)
 }
 
 // Each thread comes to its loops a second time, unless it breaks out of the outermost.
@@ -257,7 +264,12 @@ fn breaking_teams(seed: Int) -> List<Team> {
   var rng = random.new(seed)
   [1, 1 + rng.below(2)].map(size => {
     var author = Author { rng: random.new(rng.below(1 << 62)) }
-    author.breaking_block(:begin_repeat(2), depth: 2 + rng.below(3), is_in_loop: true)
+    depth = 2 + rng.below(3)
+    author.block(
+      :begin_repeat(2),
+      1,
+      (edit inner) => inner.breaking_statement(depth, is_in_loop: true),
+    )
     author.ops.push(:end)
     if rng.below(2) == 0 { author.statement(depth: 1) }
     Team { ops: author.ops, size }
@@ -317,11 +329,7 @@ test "threads that break leave up to two monitors, and end in every way" {
   }
 
   for count in 0..=2 { expect monitors_left.count(it => it == count) >= 10 }
-  findings = List.filled_by(200, seed => compare_searches(breaking_teams(seed), mesa, 1000))
-  expect findings.count(it => it is :breaks(steps) and steps > 5) >= 5
-  expect findings.count(it => it is :stuck(steps) and steps > 5) >= 5
-  expect findings.count(it => it is :safe(states, true) and states > 50) >= 5
-  expect findings.count(it => it is :safe(states, false) and states > 50) >= 5
+  expect_every_ending(List.filled_by(200, seed => breaking_teams(seed)), at_least: 5)
 }
 
 // The ways that a student might write a buffer with room for one item.
