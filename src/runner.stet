@@ -106,7 +106,8 @@ fn ending_at_rest(program: Program, state: State, chosen: Move?) -> Ending {
   if chosen is some(move) { :cannot_move(move.thread) } else { :finished }
 }
 
-fn draw_move(program: Program, state: State, roster: Roster, edit rng: random.Rng) -> Move {
+// This and the next two are inline because calling them makes a long run about 5% slower.
+inline fn draw_move(program: Program, state: State, roster: Roster, edit rng: random.Rng) -> Move {
   thread = roster.movers.slot_at(rng.below(roster.movers.total))
   waiters = state.wakeable(program, roster.setting, thread)
 
@@ -115,7 +116,7 @@ fn draw_move(program: Program, state: State, roster: Roster, edit rng: random.Rn
 }
 
 // Why a move can't be made, or none if it can.
-fn refusal(program: Program, state: State, roster: Roster, move: Move) -> Ending? {
+inline fn refusal(program: Program, state: State, roster: Roster, move: Move) -> Ending? {
   proved require state.is_sound(program) and roster.is_up_to_date(program, state)
   claim if result is none { state.allows(program, roster.setting, move) }
 
@@ -126,7 +127,7 @@ fn refusal(program: Program, state: State, roster: Roster, move: Move) -> Ending
 }
 
 // Takes a step, and keeps the roster up to date with it.
-fn take_step(program: Program, edit state: State, edit roster: Roster, move: Move) -> Event {
+inline fn take_step(program: Program, edit state: State, edit roster: Roster, move: Move) -> Event {
   proved require state.is_sound(program) and state.can_make(program, move)
   proved require roster.is_up_to_date(program, state)
   claim if succeeds { roster.is_up_to_date(program, state) }
