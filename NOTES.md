@@ -38,7 +38,6 @@
   loop, innermost first, each at the line of its block's `}`.
 - A `break` that's in no loop is a mistake in the program's text, even where it could never run.
   Statements straight after a `break` are allowed, and never run. The word can't be a name.
-- All the reads in one statement happen in the same step.
 - No name may hide another, even a monitor's. Different threads may use the same local names.
 - Sizes, initial values outside threads, and the count of a `repeat` are constants. Arrays can't be
   declared inside a thread.

@@ -10,6 +10,8 @@ fn conclusion_on(arguments: Str) -> (Int, Text) {
 
 test "compare says which rule a program relies on" with scenarios {
   with_program(`thread t { assert false }`, () => {
+    expect conclusion_on("box.wake")
+      == (1, "The program relies on a signal handing the monitor over at once.")
     expect conclusion_on("buffer_if.wake")
       == (1, "The program relies on a signal handing the monitor over at once.")
     expect conclusion_on("signal_first.wake")
