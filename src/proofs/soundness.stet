@@ -193,6 +193,5 @@ proof fn waiter_is_admitted(
   now = after.monitors[monitor]
   prove holds_rightly(was, monitor, other, before.statement_at(program, other))
   prove now.places(other) == was.places(other)
-  prove was.places(other) > 0
   prove was.occupant != other
 }
