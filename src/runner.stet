@@ -130,6 +130,7 @@ inline fn refusal(program: Program, state: State, roster: Roster, move: Move) ->
 inline fn take_step(program: Program, edit state: State, edit roster: Roster, move: Move) -> Event {
   proved require state.is_sound(program) and state.can_make(program, move)
   proved require roster.is_up_to_date(program, state)
+  claim state.is_sound(program) and state.rule == (old state).rule
   claim if succeeds { roster.is_up_to_date(program, state) }
 
   proof if state.is_waiting(move.thread) {
